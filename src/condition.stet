@@ -1,0 +1,106 @@
+// Conditions on saved settings, in a logic with three answers: a value may be missing.
+import ./setup { SettingId }
+
+pub type Truth = yes | no | unknown
+
+// One model's saved values. A setting whose value is missing has no key.
+pub type Values = Map<SettingId, Int>
+
+pub type Operand = setting(SettingId) | constant(Int)
+pub type Relation = equal | unequal | below | at_most | above | at_least
+
+// The smallest part of a condition. It's written in bytes `start..end` of the condition's text.
+pub data Comparison { left: Operand, relation: Relation, right: Operand, start: Size, end: Size }
+
+pub type Condition =
+  | compare(Comparison)
+  | negation(Condition)
+  | all_of(List<Condition>)
+  | any_of(List<Condition>)
+
+pub table Truth.negated(self) -> Truth {
+  :yes     => :no
+  :no      => :yes
+  :unknown => :unknown
+}
+
+pub fn Operand.value(self, values: Values) -> Int? {
+  match self {
+    :setting(id) => try values.get(id)
+    :constant(number) => number
+  }
+}
+
+pub fn Comparison.truth(self, values: Values) -> Truth {
+  claim (result == :unknown) == (@left.value(values) is none or @right.value(values) is none)
+
+  left = @left.value(values) else return :unknown
+  right = @right.value(values) else return :unknown
+  holds = match @relation {
+    :equal => left == right
+    :unequal => left != right
+    :below => left < right
+    :at_most => left <= right
+    :above => left > right
+    :at_least => left >= right
+  }
+
+  if holds { :yes } else { :no }
+}
+
+// What a condition means. An unknown part leaves it unknown, unless the other parts settle it.
+pub spec fn meaning(condition: Condition, values: Values) -> Truth {
+  match condition {
+    :compare(comparison) => comparison.truth(values)
+    :negation(inner) => meaning(inner, values).negated()
+    :all_of(parts) if any part in parts { meaning(part, values) == :no } => :no
+    :all_of(parts) if every part in parts { meaning(part, values) == :yes } => :yes
+    :any_of(parts) if any part in parts { meaning(part, values) == :yes } => :yes
+    :any_of(parts) if every part in parts { meaning(part, values) == :no } => :no
+    :all_of(_) | :any_of(_) => :unknown
+  }
+}
+
+pub fn Condition.truth(self, values: Values) -> Truth {
+  claim result == meaning(self, values)
+
+  match self {
+    :compare(comparison) => comparison.truth(values)
+    :negation(inner) => inner.truth(values).negated()
+    :all_of(parts) => all_true(parts.map(part => part.truth(values)))
+    :any_of(parts) => any_true(parts.map(part => part.truth(values)))
+  }
+}
+
+fn all_true(truths: [Truth]) -> Truth {
+  if truths.has(:no) { :no } else if truths.has(:unknown) { :unknown } else { :yes }
+}
+
+pub fn any_true(truths: [Truth]) -> Truth {
+  if truths.has(:yes) { :yes } else if truths.has(:unknown) { :unknown } else { :no }
+}
+
+// `fuller` has all of `values`, and may have some that were missing.
+pub spec fn fills_in(fuller: Values, values: Values) -> Bool {
+  every id, value in values { fuller.get(id) == value }
+}
+
+// A missing value is never guessed: a yes or a no stands, whatever that value turns out to be.
+pub proof fn settled_answer_stands(condition: Condition, values: Values, fuller: Values) {
+  require fills_in(fuller, values)
+  claim if meaning(condition, values) != :unknown {
+    meaning(condition, fuller) == meaning(condition, values)
+  }
+
+  match condition {
+    :compare(_) => {}
+    :negation(inner) => settled_answer_stands(inner, values, fuller)
+    :all_of(parts) | :any_of(parts) => {
+      prove every part in parts {
+        if meaning(part, values) != :unknown { meaning(part, fuller) == meaning(part, values) }
+      } by {
+        settled_answer_stands(part, values, fuller)
+      }
+    }
+  }
+}

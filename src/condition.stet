@@ -104,3 +104,59 @@ pub proof fn settled_answer_stands(condition: Condition, values: Values, fuller:
     }
   }
 }
+
+// Each of these comparisons comes out the same for both sets of values.
+pub spec fn come_out_alike(comparisons: [Comparison], a: Values, b: Values) -> Bool {
+  every comparison in comparisons { comparison.truth(a) == comparison.truth(b) }
+}
+
+// Returns the comparisons that give the condition its answer, in the order they're written. A part
+// of an `and` or an `or` counts if it has the same answer as the whole.
+pub fn Condition.deciding(self, values: Values) -> List<Comparison> {
+  // They're enough to decide it, whatever happens to the rest.
+  claim if meaning(self, values) != :unknown {
+    every other: Values {
+      if come_out_alike(result, values, other) { meaning(self, other) == meaning(self, values) }
+    }
+  }
+
+  // A missing value is blamed just when the answer is unknown.
+  claim if meaning(self, values) == :unknown { result.size > 0 }
+  claim every comparison in result {
+    (comparison.truth(values) == :unknown) == (meaning(self, values) == :unknown)
+  }
+
+  match self {
+    :compare(comparison) => [comparison]
+    :negation(inner) => inner.deciding(values)
+    :all_of(parts) | :any_of(parts) => {
+      whole = @truth(values)
+      var found = List<Comparison>()
+      for at, part in parts {
+        invariant every done in parts[..at] {
+          if meaning(done, values) == whole == :unknown { found.size > 0 }
+        }
+
+        invariant every other: Values {
+          if whole != :unknown and come_out_alike(found, values, other) {
+            every done in parts[..at] {
+              if meaning(done, values) == whole { meaning(done, other) == whole }
+            }
+          }
+        }
+
+        if part.truth(values) == whole { found.append(part.deciding(values)) }
+      }
+
+      found
+    }
+  }
+}
+
+pub fn Condition.comparisons(self) -> List<Comparison> {
+  match self {
+    :compare(comparison) => [comparison]
+    :negation(inner) => inner.comparisons()
+    :all_of(parts) | :any_of(parts) => parts.flat_map(part => part.comparisons())
+  }
+}

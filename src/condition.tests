@@ -47,3 +47,25 @@ test "other parts can settle a condition with an unknown part" {
   expect Condition.all_of(parts).truth(saved()) == both
   expect Condition.any_of(parts).truth(saved()) == either
 }
+
+fn deciding_truths(condition: Condition) -> List<Truth> {
+  condition.deciding(saved()).map(comparison => comparison.truth(saved()))
+}
+
+test "only the parts that decide are picked out" {
+  yes = part_that_is(:yes)
+  no = part_that_is(:no)
+  unknown = part_that_is(:unknown)
+  expect deciding_truths(:any_of([no, yes, unknown, yes])) == [:yes, :yes]
+  expect deciding_truths(:all_of([yes, unknown, no])) == [:no]
+  expect deciding_truths(:all_of([yes, unknown])) == [:unknown]
+  expect deciding_truths(:all_of([yes, :negation(no)])) == [:yes, :no]
+
+  // The inner yes doesn't count, since the part that it's in is false.
+  expect deciding_truths(:any_of([:all_of([yes, no]), :negation(no)])) == [:no]
+}
+
+test "every comparison is listed, whether it decides or not" {
+  condition = Condition.any_of([part_that_is(:yes), :negation(part_that_is(:unknown))])
+  expect condition.comparisons().map(each => each.truth(saved())) == [:yes, :unknown]
+}

@@ -1,0 +1,167 @@
+// Whether a model shows an entry, and which rules are responsible.
+import ./condition { Truth, Values, any_true, fills_in, meaning, settled_answer_stands }
+import ./setup { Effect, EntryId, Rule, Setup }
+
+pub table Visibility | label: Str {
+  shown              | "shown"
+  maybe_grayed       | "may be grayed"
+  grayed             | "grayed out"
+  maybe_hidden       | "may be hidden"
+  hidden             | "hidden"
+}
+
+// A rule, and the entry or menu that it's written on.
+pub data Cause { owner: EntryId, rule: Rule }
+
+// The entry is `outer`, or is inside it at any depth.
+pub spec fn is_within(setup: Setup, id: EntryId, outer: EntryId) -> Bool {
+  decreases Int(id)
+
+  entry = setup.entries.get(Int(id)) else return false
+  id == outer or (entry.menu is some(menu) and is_within(setup, menu, outer))
+}
+
+// The entry, or a menu around it, has a rule with this effect whose condition comes to `truth`.
+pub spec fn has_rule(
+  setup: Setup,
+  id: EntryId,
+  effect: Effect,
+  values: Values,
+  truth: Truth,
+) -> Bool {
+  decreases Int(id)
+
+  entry = setup.entries.get(Int(id)) else return false
+  (any rule in entry.rules {
+    rule.effect == effect and meaning(rule.condition, values) == truth
+  }) or (entry.menu is some(menu) and has_rule(setup, menu, effect, values, truth))
+}
+
+pub spec fn is_hidden(setup: Setup, id: EntryId, values: Values) -> Bool {
+  has_rule(setup, id, :hide, values, :yes)
+}
+
+// No rule has this effect on the entry, and none would if a missing value were known.
+pub spec fn is_free_of(setup: Setup, id: EntryId, effect: Effect, values: Values) -> Bool {
+  not has_rule(setup, id, effect, values, :yes)
+    and not has_rule(setup, id, effect, values, :unknown)
+}
+
+// Returns whether the rules of an entry and its menus have this effect on it.
+fn applies(setup: Setup, id: EntryId, effect: Effect, values: Values) -> Truth {
+  claim (result == :yes) == has_rule(setup, id, effect, values, :yes)
+  claim (result == :no) == is_free_of(setup, id, effect, values)
+
+  entry = setup.entries[id]
+  var truth = if entry.menu is some(menu) { applies(setup, menu, effect, values) } else { Truth.no }
+  for rule in entry.rules {
+    if rule.effect == effect { truth = any_true([truth, rule.condition.truth(values)]) }
+  }
+
+  truth
+}
+
+pub fn of(setup: Setup, id: EntryId, values: Values) -> Visibility {
+  claim (result == :hidden) == is_hidden(setup, id, values)
+  claim (result is :shown | :maybe_grayed | :grayed) == is_free_of(setup, id, :hide, values)
+  claim if is_free_of(setup, id, :hide, values) {
+    (result == :grayed) == has_rule(setup, id, :gray, values, :yes)
+      and (result == :shown) == is_free_of(setup, id, :gray, values)
+  }
+
+  combine(applies(setup, id, :hide, values), applies(setup, id, :gray, values))
+}
+
+table combine(is_hidden: Truth, is_grayed: Truth) -> Visibility {
+  :yes     | _        => :hidden
+  :unknown | _        => :maybe_hidden
+  :no      | :yes     => :grayed
+  :no      | :unknown => :maybe_grayed
+  :no      | :no      => :shown
+}
+
+// Returns whether a rule like this is a reason for an entry's visibility. An entry is shown because
+// all of its rules are false.
+table is_reason_for(visibility: Visibility, effect: Effect, truth: Truth) -> Bool {
+  :hidden       | :hide | :yes     => true
+  :maybe_hidden | :hide | :unknown => true
+  :grayed       | :gray | :yes     => true
+  :maybe_grayed | :gray | :unknown => true
+  :shown        | _     | :no      => true
+  _             | _     | _        => false
+}
+
+// Returns the rules that give an entry its visibility, starting from the outermost menu's.
+pub fn causes(setup: Setup, id: EntryId, values: Values) -> List<Cause> {
+  // If it's hidden, every rule that's blamed does hide it, and none that does is left out.
+  claim if is_hidden(setup, id, values) {
+    every cause: Cause {
+      result.has(cause)
+        == (is_on_trail(setup, id, cause)
+          and cause.rule.effect == :hide
+          and meaning(cause.rule.condition, values) == :yes)
+    }
+  }
+
+  visibility = of(setup, id, values)
+  rules_on_trail(setup, id).filter(cause => {
+    is_reason_for(visibility, cause.rule.effect, cause.rule.condition.truth(values))
+  })
+}
+
+// The rule is written on its owner, which is the entry or a menu around it.
+pub spec fn is_on_trail(setup: Setup, id: EntryId, cause: Cause) -> Bool {
+  is_within(setup, id, cause.owner)
+    and setup.entries.get(Int(cause.owner)) is some(owner)
+    and owner.rules.has(cause.rule)
+}
+
+// Returns every rule that could affect an entry, starting from the outermost menu's.
+pub fn rules_on_trail(setup: Setup, id: EntryId) -> List<Cause> {
+  claim every cause: Cause { result.has(cause) == is_on_trail(setup, id, cause) }
+
+  entry = setup.entries[id]
+  outer = if entry.menu is some(menu) { rules_on_trail(setup, menu) } else { List<Cause>() }
+  outer + entry.rules.map(rule => Cause { owner: id, rule })
+}
+
+pub proof fn hidden_menu_hides_all_inside(
+  setup: Setup,
+  id: EntryId,
+  menu: EntryId,
+  values: Values,
+) {
+  require is_within(setup, id, menu), is_hidden(setup, menu, values)
+  claim is_hidden(setup, id, values)
+  decreases Int(id)
+
+  if id != menu and setup.entries[id].menu is some(next) {
+    hidden_menu_hides_all_inside(setup, next, menu, values)
+  }
+}
+
+// What's hidden or grayed out, or is said not to be, stays so whatever the missing values are.
+pub proof fn verdict_stands(
+  setup: Setup,
+  id: EntryId,
+  effect: Effect,
+  values: Values,
+  fuller: Values,
+) {
+  require fills_in(fuller, values)
+  claim if has_rule(setup, id, effect, values, :yes) { has_rule(setup, id, effect, fuller, :yes) }
+  claim if is_free_of(setup, id, effect, values) { is_free_of(setup, id, effect, fuller) }
+  decreases Int(id)
+
+  if setup.entries.get(Int(id)) is some(entry) {
+    prove every rule in entry.rules {
+      if meaning(rule.condition, values) != :unknown {
+        meaning(rule.condition, fuller) == meaning(rule.condition, values)
+      }
+    } by {
+      settled_answer_stands(rule.condition, values, fuller)
+    }
+
+    if entry.menu is some(menu) { verdict_stands(setup, menu, effect, values, fuller) }
+  }
+}

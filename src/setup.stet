@@ -37,3 +37,40 @@ pub fn Setup.trail(self, id: EntryId) -> List<EntryId> {
   trail.push(id)
   trail
 }
+
+// Reads a decimal number, or a hexadecimal one that starts with 0x.
+pub fn parse_number(word: Str) -> Int? {
+  digits = word.strip_prefix("0x") else return word.to_int()
+  Int.of(try digits.parse_digits(16))
+}
+
+pub fn Domain.allows(self, value: Int) -> Bool {
+  match self {
+    :choices(names) => 0 <= value < names.size
+    :range(low, high) => low <= value <= high
+  }
+}
+
+// Returns none unless the word is one of the domain's values.
+pub fn Domain.parse(self, word: Str) -> Int? {
+  value: Int = match self {
+    :choices(names) => try names.find_where(name => name == word)
+    :range(_, _) => try parse_number(word)
+  }
+
+  if @allows(value) { value } else { none }
+}
+
+pub fn Domain.describe(self) -> Text {
+  match self {
+    :choices(names) => names.join(", ")
+    :range(low, high) => "{low}..{high}"
+  }
+}
+
+// Returns a table to look settings up by their names.
+pub fn ids_by_name(settings: [Setting]) -> Map<Text, SettingId> {
+  var ids = Map<Text, SettingId>()
+  for at, setting in settings { ids[setting.name] = SettingId(at) }
+  ids
+}

@@ -1,0 +1,82 @@
+const sample = """
+  # A comment
+  menu "Boot"  # another
+    hide if lan == absent  # declared below
+    option delay "Delay on the 14\\" #1": 0..0x1E
+      help "Seconds"
+      help "to wait."
+      gray if locked == yes
+      hide if false
+
+    menu "Network"
+        action "Boot now"
+  action "Exit"
+  fact lan "Network port": absent, fitted
+  variable locked "Lock": no, yes
+  """
+
+fn mistake_in(text: Str) -> Text {
+  _ = parse(text) catch e { return "{e.line}: {e.message}" }
+  "none"
+}
+
+test "indenting puts entries in menus" {
+  entries = parse(sample).entries
+  expect entries.map(entry => entry.title)
+    == ["Boot", `Delay on the 14" #1`, "Network", "Boot now", "Exit"]
+  expect entries.map(entry => entry.menu) == [none, EntryId(0), EntryId(0), EntryId(2), none]
+  expect entries[1].kind == :option(SettingId(0)) and entries[1].help == "Seconds to wait."
+}
+
+test "rules keep their owner, effect, text and line" {
+  rules = parse(sample).entries
+    .map(entry => entry.rules.map(rule => "{rule.line} {rule.effect} {rule.text}"))
+  expect rules[0] == ["3 hide lan == absent"]
+  expect rules[1] == ["7 gray locked == yes", "8 hide false"]
+}
+
+test "options, facts and variables are all settings" {
+  expect parse(sample).settings.map(setting => (setting.source, setting.domain.describe()))
+    == [(:option(EntryId(1)), "0..30"), (:fact, "absent, fitted"), (:variable, "no, yes")]
+}
+
+test "a file from a Windows editor reads the same" {
+  expect parse("\u{feff}" + sample.replace("\n", "\r\n")) == parse(sample)
+}
+
+test "a mistake is reported with its line" {
+  (text, message) = each(
+    (`mnu "B"`, "expected menu, option, action, fact, variable, hide, gray or help"),
+    (`menu B`, "expected text in double quotes"),
+    (`menu "B`, "the closing quote is missing"),
+    (`menu " "`, "there's nothing between the quotes"),
+    (`menu "B" now`, "didn't expect `now`"),
+    ("\tmenu \"B\"", "indent with spaces, not tabs"),
+    (` menu "B"`, "this doesn't line up with any line above it"),
+    (`    menu "B"`, "only a menu has entries under it"),
+    (`  fact f "F": a`, "a fact is in no menu, so don't indent it"),
+    (`hide if true`, "indent `hide` directly under the menu, option or action that it's for"),
+    (`  gray if true`, "indent `gray` directly under the menu, option or action that it's for"),
+    (`    hide true`, "expected `if` after `hide`"),
+    (`    hide if y == 1`, "there's no setting named `y`"),
+    (`fact x "F": a`, "there's already a setting named `x`"),
+    (`fact 9 "F": a`, "expected a name that starts with a letter"),
+    (`fact or "F": a`, "`or` has a meaning in conditions, so it can't be a name"),
+    (`fact f "F"`, "expected `:` and the values after the title"),
+    (`fact f "F": a,`, "expected choices such as `off, on`, or a range such as `0..9`"),
+    (`fact f "F": a, b, a`, "`a` is listed twice"),
+    (`fact f "F": 1..z`, "expected a number on each side of `..`"),
+    (`fact f "F": 2..1`, "2 is above 1"),
+  )
+  expect mistake_in("menu \"A\"\n  option x \"X\": 0..1\n{text}") == "3: {message}"
+}
+
+expect mistake_in("# nothing") == "1: there are no menus or options"
+
+expect mistake_in("fact f \"F\": a\n  hide if true")
+  == "2: only a menu, an option or an action has lines under it"
+
+test "a damaged description never causes a panic" (at: u16, removed: u8, added: Text) {
+  start = at % sample.size
+  _ = mistake_in("{sample[..start]}{added}{sample[min(start + removed % 8, sample.size)..]}")
+}

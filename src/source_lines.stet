@@ -1,0 +1,22 @@
+// What the description and the saved settings have in common: they're read a line at a time.
+import scan { Scanner }
+
+// Something that's wrong in a file.
+pub data Mistake { line: Int, message: Text }
+
+// Calls `read_line` with the number of each line that has more than a comment, and a scanner at the
+// start of that line.
+pub fn for_each(text: Str, read_line: fn(Int, edit Scanner) fails scan.ParseError) {
+  for index, line in text.trim_prefix("\u{feff}").lines() {
+    if line.is_blank() or line.trim_start().starts_with("#") { continue }
+
+    var input = scan.new(line, scan.Comments { line: "#" })
+    read_line(index + 1, edit input) catch e {
+      fail Mistake { line: index + 1, message: e.message }
+    }
+
+    if input.skip_to_token() is not none {
+      fail Mistake { line: index + 1, message: "didn't expect `{input.rest}`" }
+    }
+  }
+}

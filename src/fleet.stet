@@ -1,0 +1,22 @@
+// The menus, together with the models that share them.
+import ./condition { Values }
+import ./setup { EntryId, Setup }
+import ./visibility { Visibility }
+
+pub type ModelId = index of Fleet.models
+
+pub data Fleet { setup: Setup, models: List<Model> } where not models.is_empty()
+
+// Each entry's visibility is worked out once, since the screens compare all of them.
+pub type Model {
+  pub readonly name: Text,
+  pub readonly values: Values,
+  visibilities: List<Visibility>,
+}
+
+pub fn Model.new(name: Str, take values: Values, setup: Setup) -> Model {
+  visibilities = List.filled_by(setup.entries.size, at => visibility.of(setup, EntryId(at), values))
+  Model { name, values, visibilities }
+}
+
+pub fn Model.visibility(self, id: EntryId) -> Visibility { @visibilities[Int(id)] }

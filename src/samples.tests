@@ -1,0 +1,24 @@
+// The files in examples/, for other tests to use.
+import ./description
+import ./fleet { Fleet, Model }
+import ./saved_settings
+import ./setup { EntryId }
+
+pub const menus: Str = embed "../examples/menus.txt"
+pub const office: Str = embed "../examples/office-14.txt"
+pub const travel: Str = embed "../examples/travel-13.txt"
+pub const prototype: Str = embed "../examples/prototype.txt"
+
+pub fn fleet_of(menus_text: Str, saved: [(Str, Str)]) -> Fleet {
+  setup = description.parse(menus_text)
+  models = saved.map(((name, text)) => Model.new(name, saved_settings.parse(text, setup), setup))
+  Fleet { setup, models }
+}
+
+pub fn laptops() -> Fleet {
+  fleet_of(menus, [("office-14", office), ("travel-13", travel), ("prototype", prototype)])
+}
+
+pub fn entry_titled(fleet: Fleet, title: Str) -> EntryId {
+  EntryId(fleet.setup.entries.find_where(entry => entry.title == title) else panic("no {title}"))
+}

@@ -1,0 +1,26 @@
+import ./description
+import ./setup { SettingId }
+import ./source_lines { Mistake }
+
+fn parsed(text: Str) -> Values {
+  parse(text, description.parse("option a \"A\": off, on\noption n \"N\": -5..5"))
+}
+
+test "values are read, and one that's left out is missing" {
+  expect parsed("# saved\r\n\r\n n=-5 # low\r\na = on")
+    == Map.of_pairs([(SettingId(0), 1), (SettingId(1), -5)])
+  expect parsed("n = 0").get(SettingId(0)) is none
+  expect parsed("").is_empty()
+}
+
+test "a mistake is reported with its line" {
+  (line, message) = each(
+    ("n 3", "expected `name = value`"),
+    ("b = on", "there's no setting named `b`"),
+    ("a = off", "`a` already has a value"),
+    ("n = 6", "`n` has to be one of -5..5"),
+    ("n =", "`n` has to be one of -5..5"),
+    ("n = 1.5", "didn't expect `.5`"),
+  )
+  expect parsed("a = on\n{line}") fails Mistake { line: 2, message }
+}

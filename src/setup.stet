@@ -74,3 +74,10 @@ pub fn ids_by_name(settings: [Setting]) -> Map<Text, SettingId> {
   for at, setting in settings { ids[setting.name] = SettingId(at) }
   ids
 }
+
+pub fn Domain.value_text(self, value: Int) -> Text {
+  match self {
+    :choices(names) => names[value]
+    :range(_, _) => "{value}"
+  }
+}

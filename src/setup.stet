@@ -81,3 +81,16 @@ pub fn Domain.value_text(self, value: Int) -> Text {
     :range(_, _) => "{value}"
   }
 }
+
+// Returns the titles on an entry's trail, as in "Startup > Network Boot > PXE Boot".
+pub fn Setup.path(self, id: EntryId) -> Text {
+  @trail(id).map(step => copy @entries[step].title).join(" > ")
+}
+
+pub fn Setup.entries_where(self, is_wanted: fn(EntryId) -> Bool) -> List<EntryId> {
+  List.filled_by(@entries.size, at => EntryId(at)).filter(id => is_wanted(id))
+}
+
+pub fn Setup.entries_in(self, menu: EntryId?) -> List<EntryId> {
+  @entries_where(id => @entries[id].menu == menu)
+}

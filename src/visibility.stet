@@ -2,12 +2,12 @@
 import ./condition { Truth, Values, any_true, fills_in, meaning, settled_answer_stands }
 import ./setup { Effect, EntryId, Rule, Setup }
 
-pub table Visibility | label: Str {
-  shown              | "shown"
-  maybe_grayed       | "may be grayed"
-  grayed             | "grayed out"
-  maybe_hidden       | "may be hidden"
-  hidden             | "hidden"
+pub table Visibility | label: Str      | predicate: Str {
+  shown              | "shown"         | "is shown"
+  maybe_grayed       | "may be grayed" | "may be grayed out"
+  grayed             | "grayed out"    | "is grayed out"
+  maybe_hidden       | "may be hidden" | "may be hidden"
+  hidden             | "hidden"        | "is hidden"
 }
 
 // A rule, and the entry or menu that it's written on.

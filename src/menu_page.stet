@@ -1,0 +1,57 @@
+// One menu, as the chosen model would show it.
+import extra/term_ui as ui
+import extra/tui { Style }
+import ./app { App }
+import ./fleet { Fleet, Model }
+import ./setup { EntryId, Setup }
+import ./widgets { muted }
+
+pub fn show(edit app: App, fleet: Fleet, menu: EntryId?) {
+  setup = fleet.setup
+  model = fleet.models[app.model]
+  title = if menu is some(id) { setup.path(id) } else { "Setup" }
+  ui.panel(title, padding: (1, 0), () => {
+    if menu is some(id) and model.visibility(id) != :shown {
+      visibility = model.visibility(id)
+      ui.label(
+        "This menu {visibility.predicate} on {model.name}.",
+        style: widgets.style_of(visibility),
+      )
+    }
+
+    app.select(ui.list("entries", app.links.size, app.selected, row => {
+      match app.links[row] {
+        :entry(id) => entry_row(setup, model, id)
+      }
+    }))
+
+    hidden_count = setup.entries_in(menu).count(id => model.visibility(id) == :hidden)
+    if hidden_count > 0 and not app.shows_hidden {
+      ui.label("{hidden_count.with_noun("hidden entry", "hidden entries")} left out", style: muted)
+    }
+  })
+
+  help = if app.shows_hidden { "omit hidden" } else { "list hidden" }
+  if ui.is_pressed(:char('h'), help: help) { app.toggle_hidden(fleet) }
+}
+
+fn entry_row(setup: Setup, model: Model, id: EntryId) {
+  entry = setup.entries[id]
+  visibility = model.visibility(id)
+  style = Style { dim: visibility is :grayed | :hidden, bold: entry.kind is :menu }
+  value = match entry.kind {
+    :menu => ">"
+    :option(setting) => "[{widgets.value_text(setup, setting, model.values)}]"
+    :action => ""
+  }
+
+  ui.row(gap: 1, () => {
+    ui.label(entry.title, style: style, width: :weighted(2))
+    ui.label(value, style: style, width: :fill)
+    if visibility == :shown {
+      ui.label("", width: :fixed(widgets.visibility_width))
+    } else {
+      widgets.visibility_label(visibility)
+    }
+  })
+}

@@ -1,0 +1,54 @@
+// Runs the view with no terminal, for the tests of each page.
+import extra/term_ui as ui
+import extra/tui { Frame }
+import ./app { App }
+import ./fleet { Fleet }
+import ./samples
+import ./view
+
+pub const up = "\x1b[A"
+pub const down = "\x1b[B"
+pub const left = "\x1b[D"
+pub const escape = "\x1b"
+
+pub data Screen { fleet: Fleet, app: App, session: ui.Session, frame: Frame }
+
+pub fn start(fleet: Fleet, size: (Int, Int) = (80, 24)) -> Screen {
+  var screen = Screen {
+    fleet,
+    app: App.new(fleet),
+    session: ui.Session.new(size),
+    frame: Frame.new(size),
+  }
+
+  screen.press("")
+  screen
+}
+
+// Returns the screen after these keys are typed, with the example laptops loaded.
+pub fn after(keys: Str) -> Screen {
+  var screen = start(samples.laptops())
+  screen.press(keys)
+  screen
+}
+
+pub fn Screen.press(edit self, keys: Str) {
+  @session.send_keys(keys, uses_alt: false)
+  @frame = @session.render((edit provider) => with ui.View = edit provider {
+    view.show(edit @app, @fleet)
+  })
+}
+
+// Each line comes without its borders, and with single spaces.
+pub fn Screen.lines(self) -> List<Text> { tidy(@frame.text()) }
+pub fn Screen.highlighted(self) -> List<Text> { tidy(ui.highlighted_text(@frame)) }
+
+// The text may wrap from one line to the next.
+pub fn Screen.shows(self, text: Str) -> Bool { @lines().join(" ").contains(text) }
+
+fn tidy(text: Str) -> List<Text> {
+  text.replace("│", " ")
+    .lines()
+    .map(line => line.words().list().join(" "))
+    .filter(line => not line.is_empty())
+}

@@ -4,6 +4,7 @@ import ./setup { EntryId }
 
 pub type Page =
   | menu(EntryId?)  // none is the top level
+  | entry(EntryId)  // its explanation
 
 // A row of a page, which can be selected and opened.
 pub type Link = entry(EntryId)
@@ -55,7 +56,7 @@ pub fn App.go_back(edit self, fleet: Fleet) {
 
 pub fn App.open_selected(edit self, fleet: Fleet) {
   :entry(id) = @selected_link() else return
-  if fleet.setup.entries[id].kind is :menu { @visit(fleet, :menu(id)) }
+  @visit(fleet, if fleet.setup.entries[id].kind is :menu { :menu(id) } else { :entry(id) })
 }
 
 // Lists the page's links again, and selects `wanted` if it's among them.
@@ -70,5 +71,6 @@ fn App.list_links(self, fleet: Fleet) -> List<Link> {
     :menu(menu) => fleet.setup.entries_in(menu)
       .filter(id => @shows_hidden or model.visibility(id) != :hidden)
       .map(id => Link.entry(id))
+    :entry(_) => []
   }
 }

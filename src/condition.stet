@@ -160,3 +160,12 @@ pub fn Condition.comparisons(self) -> List<Comparison> {
     :all_of(parts) | :any_of(parts) => parts.flat_map(part => part.comparisons())
   }
 }
+
+pub fn Comparison.settings(self) -> List<SettingId> {
+  [@left, @right].filter_map(operand => if operand is :setting(id) { id } else { none })
+}
+
+// Returns each setting that the condition reads, once.
+pub fn Condition.settings(self) -> List<SettingId> {
+  Set.of(@comparisons().flat_map(comparison => comparison.settings())).keys()
+}

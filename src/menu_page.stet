@@ -31,6 +31,10 @@ pub fn show(edit app: App, fleet: Fleet, menu: EntryId?) {
     }
   })
 
+  if app.selected_link() is :entry(id) and ui.is_pressed(:char('e'), help: "explain") {
+    app.visit(fleet, :entry(id))
+  }
+
   help = if app.shows_hidden { "omit hidden" } else { "list hidden" }
   if ui.is_pressed(:char('h'), help: help) { app.toggle_hidden(fleet) }
 }

@@ -3,6 +3,7 @@ import unicode
 import extra/term_ui as ui
 import extra/tui { Style }
 import ./app { App }
+import ./entry_page
 import ./fleet { Fleet }
 import ./menu_page
 import ./widgets { muted }
@@ -23,6 +24,7 @@ pub fn show(edit app: App, fleet: Fleet) {
   if app.can_go_back() and ui.is_pressed(:escape, help: "back") { app.go_back(fleet) }
   match app.page {
     :menu(menu) => menu_page.show(edit app, fleet, menu)
+    :entry(id) => entry_page.show(edit app, fleet, id)
   }
 
   if ui.is_pressed(:right) { app.switch_model(fleet, 1) }

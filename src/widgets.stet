@@ -27,3 +27,8 @@ pub fn value_text(setup: Setup, id: SettingId, values: Values) -> Text {
   value = values.get(id) else return "?"
   setup.settings[id].domain.value_text(value)
 }
+
+// Returns text such as "fast_boot = on, tpm = ?".
+pub fn assignments(setup: Setup, ids: [SettingId], values: Values) -> Text {
+  ids.map(id => "{setup.settings[id].name} = {value_text(setup, id, values)}").join(", ")
+}

@@ -1,0 +1,82 @@
+// Why an entry is hidden, grayed out or shown, with the deciding parts of its conditions marked.
+import extra/term_ui as ui
+import extra/tui { Run, Style }
+import ./app { App }
+import ./condition { Truth, Values }
+import ./explanation
+import ./fleet { Fleet, Model }
+import ./setup { EntryId, Rule, Setup }
+import ./visibility { Cause }
+import ./widgets { muted, strong }
+
+const page_step = 4
+
+pub fn show(edit app: App, fleet: Fleet, id: EntryId) {
+  setup = fleet.setup
+  model = fleet.models[app.model]
+  ui.column(height: :at_most(8), padding: (1, 0), () => {
+    ui.label(setup.path(id), style: strong)
+    ui.text(explanation.summary(setup, id, model), style: widgets.style_of(model.visibility(id)))
+    if not setup.entries[id].help.is_empty() { ui.text(setup.entries[id].help, style: muted) }
+  })
+
+  ui.panel("Conditions (PgUp and PgDn scroll)", padding: (1, 0), () => conditions(setup, id, model))
+  ui.intercept_keys(event => {
+    match event {
+      :key(:page_up, _) => ui.scroll_by("conditions", -page_step)
+      :key(:page_down, _) => ui.scroll_by("conditions", page_step)
+      else => return false
+    }
+
+    true
+  })
+}
+
+// Lists the entry's rules and its menus'. Those that are responsible come first.
+fn conditions(setup: Setup, id: EntryId, model: Model) {
+  causing_lines = Set.of(visibility.causes(setup, id, model.values).map(cause => cause.rule.line))
+  rules =
+    visibility.rules_on_trail(setup, id).sorted_by(cause => not causing_lines.has(cause.rule.line))
+  if rules.is_empty() { ui.label("None.", style: muted) }
+
+  ui.scroll_list("conditions", rules.size, takes_focus: false, row => {
+    Cause { owner, rule } = rules[row]
+    deciding_style = if causing_lines.has(rule.line) {
+      Style { ..widgets.style_of(model.visibility(id)), reverse: true }
+    } else {
+      Style { underline: true }
+    }
+
+    whose = if owner == id { "Its own" } else { "Of the menu \"{setup.entries[owner].title}\"" }
+    ui.styled_text([
+      Run { text: "{whose}, line {rule.line}: " },
+      Run { text: truth_word(rule.condition.truth(model.values)), style: strong },
+    ])
+    ui.column(padding: (2, 0), () => {
+      ui.styled_text(marked_rule(rule, model.values, deciding_style))
+      read = rule.condition.settings()
+      if not read.is_empty() {
+        ui.text("with {widgets.assignments(setup, read, model.values)}", style: muted)
+      }
+    })
+  })
+}
+
+table truth_word(truth: Truth) -> Str {
+  :yes     => "true"
+  :no      => "false"
+  :unknown => "unknown"
+}
+
+// Returns a rule as it's written, with its deciding parts in this style.
+fn marked_rule(rule: Rule, values: Values, style: Style) -> List<Run> {
+  var runs: List<Run> = [Run { text: "{rule.effect.name} if " }], done = 0
+  for part in rule.condition.deciding(values) {
+    runs.push(Run { text: rule.text[done..part.start] })
+    runs.push(Run { text: rule.text[part.start..part.end], style })
+    done = part.end
+  }
+
+  runs.push(Run { text: rule.text[done..] })
+  runs
+}

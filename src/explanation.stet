@@ -1,0 +1,39 @@
+// Puts the reasons for an entry's visibility into words.
+import ./fleet { Model }
+import ./setup { EntryId, SettingId, Setup }
+import ./visibility
+
+// Returns a sentence that names each menu that's responsible.
+pub fn summary(setup: Setup, id: EntryId, model: Model) -> Text {
+  state = model.visibility(id)
+  owners = Set.of(visibility.causes(setup, id, model.values).map(cause => cause.owner)).keys()
+  verdict = "It {state.predicate} on {model.name}"
+  if state == :shown {
+    return verdict
+      + if owners.is_empty() { ", and has no conditions." } else { ", since no condition holds." }
+  }
+
+  own_truth = if state is :hidden | :grayed { "holds" } else { "is unknown" }
+  reasons = owners.map(owner => {
+    if owner == id { return "its own condition {own_truth}" }
+    "it's inside the menu \"{setup.entries[owner].title}\", which {state.predicate}"
+  })
+
+  "{verdict}, because {reasons.join(", and ")}."
+}
+
+// Returns the settings in the parts that decide an entry's visibility. Of an unknown comparison's
+// two settings, only one that's missing is responsible.
+pub fn responsible_settings(setup: Setup, id: EntryId, model: Model) -> List<SettingId> {
+  var found = Set<SettingId>()
+  for cause in visibility.causes(setup, id, model.values) {
+    for comparison in cause.rule.condition.deciding(model.values) {
+      is_unknown = comparison.truth(model.values) == :unknown
+      found.extend(
+        comparison.settings().filter(setting => not (is_unknown and model.values.has(setting)))
+      )
+    }
+  }
+
+  found.keys()
+}

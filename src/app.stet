@@ -1,13 +1,15 @@
 // Where the user is, and how she moves about. This module knows nothing about the screen.
-import ./fleet { Fleet, ModelId }
-import ./setup { EntryId }
+import ./explanation
+import ./fleet { Fleet, Model, ModelId }
+import ./setup { EntryId, SettingId, Setup }
 
 pub type Page =
   | menu(EntryId?)  // none is the top level
   | entry(EntryId)  // its explanation
+  | setting(SettingId)
 
 // A row of a page, which can be selected and opened.
-pub type Link = entry(EntryId)
+pub type Link = entry(EntryId) | setting(SettingId)
 
 // A page to come back to.
 type Visit { page: Page, selected: Size, link: Link? }
@@ -55,8 +57,29 @@ pub fn App.go_back(edit self, fleet: Fleet) {
 }
 
 pub fn App.open_selected(edit self, fleet: Fleet) {
-  :entry(id) = @selected_link() else return
-  @visit(fleet, if fleet.setup.entries[id].kind is :menu { :menu(id) } else { :entry(id) })
+  link = @selected_link() else return
+  match link {
+    :entry(id) if @page is :menu(_) and fleet.setup.entries[id].kind is :menu =>
+      @visit(fleet, :menu(id))
+    :entry(id) => @visit(fleet, :entry(id))
+    :setting(id) => @visit(fleet, :setting(id))
+  }
+}
+
+// Returns the entry that the page is about, or else the one that's selected.
+pub fn App.subject(self, fleet: Fleet) -> EntryId? {
+  match @page {
+    :entry(id) => id
+    :setting(id) if fleet.setup.settings[id].source is :option(entry) => entry
+    :menu(_) | :setting(_) => if @selected_link() is :entry(id) { id } else { none }
+  }
+}
+
+// Goes to the menu that an entry is in, and selects it there, even if it's hidden.
+pub fn App.locate(edit self, fleet: Fleet, id: EntryId) {
+  if fleet.models[@model].visibility(id) == :hidden { @shows_hidden = true }
+  @visit(fleet, :menu(fleet.setup.entries[id].menu))
+  @refresh(fleet, :entry(id))
 }
 
 // Lists the page's links again, and selects `wanted` if it's among them.
@@ -71,6 +94,22 @@ fn App.list_links(self, fleet: Fleet) -> List<Link> {
     :menu(menu) => fleet.setup.entries_in(menu)
       .filter(id => @shows_hidden or model.visibility(id) != :hidden)
       .map(id => Link.entry(id))
-    :entry(_) => []
+    :entry(id) => entry_links(fleet.setup, id, model)
+    :setting(id) => setting_links(fleet.setup, id)
   }
+}
+
+fn entry_links(setup: Setup, id: EntryId, model: Model) -> List<Link> {
+  settings =
+    explanation.responsible_settings(setup, id, model).map(setting => Link.setting(setting))
+  menus = explanation.responsible_menus(setup, id, model).map(menu => Link.entry(menu))
+  settings + menus
+}
+
+// A setting's own option comes first, if it has one.
+fn setting_links(setup: Setup, id: SettingId) -> List<Link> {
+  var entries = Set<EntryId>()
+  if setup.settings[id].source is :option(own) { entries.add(own) }
+  entries.extend(setup.readers_of(id))
+  entries.keys().map(entry => Link.entry(entry))
 }

@@ -1,7 +1,7 @@
 // Why an entry is hidden, grayed out or shown, with the deciding parts of its conditions marked.
 import extra/term_ui as ui
 import extra/tui { Run, Style }
-import ./app { App }
+import ./app { App, Link }
 import ./condition { Truth, Values }
 import ./explanation
 import ./fleet { Fleet, Model }
@@ -10,6 +10,7 @@ import ./visibility { Cause }
 import ./widgets { muted, strong }
 
 const page_step = 4
+const max_link_rows = 6
 
 pub fn show(edit app: App, fleet: Fleet, id: EntryId) {
   setup = fleet.setup
@@ -21,6 +22,24 @@ pub fn show(edit app: App, fleet: Fleet, id: EntryId) {
   })
 
   ui.panel("Conditions (PgUp and PgDn scroll)", padding: (1, 0), () => conditions(setup, id, model))
+  if not app.links.is_empty() {
+    ui.panel(
+      "Responsible",
+      height: :fixed(min(app.links.size, max_link_rows) + 2),
+      padding: (1, 0),
+      () => {
+        app.select(
+          ui.list(
+            "links",
+            app.links.size,
+            app.selected,
+            row => link_row(setup, model, app.links[row]),
+          )
+        )
+      },
+    )
+  }
+
   ui.intercept_keys(event => {
     match event {
       :key(:page_up, _) => ui.scroll_by("conditions", -page_step)
@@ -29,6 +48,23 @@ pub fn show(edit app: App, fleet: Fleet, id: EntryId) {
     }
 
     true
+  })
+}
+
+fn link_row(setup: Setup, model: Model, link: Link) {
+  (kind, name, remark): (Str, Text, Text) = match link {
+    :setting(id) => (
+      "Setting",
+      widgets.assignments(setup, [id], model.values),
+      explanation.whereabouts(setup, id, model),
+    )
+    :entry(id) => ("Menu", setup.path(id), model.visibility(id).label)
+  }
+
+  ui.row(gap: 1, () => {
+    ui.label(kind, width: :fixed(7))
+    ui.label(name, style: strong, width: :fill)
+    ui.label(remark, width: :fill)
   })
 }
 

@@ -6,7 +6,7 @@ import ./visibility
 // Returns a sentence that names each menu that's responsible.
 pub fn summary(setup: Setup, id: EntryId, model: Model) -> Text {
   state = model.visibility(id)
-  owners = Set.of(visibility.causes(setup, id, model.values).map(cause => cause.owner)).keys()
+  owners = causing_entries(setup, id, model)
   verdict = "It {state.predicate} on {model.name}"
   if state == :shown {
     return verdict
@@ -36,4 +36,24 @@ pub fn responsible_settings(setup: Setup, id: EntryId, model: Model) -> List<Set
   }
 
   found.keys()
+}
+
+// Returns the menus around an entry that are responsible for hiding it or graying it out.
+pub fn responsible_menus(setup: Setup, id: EntryId, model: Model) -> List<EntryId> {
+  if model.visibility(id) == :shown { return [] }
+  causing_entries(setup, id, model).filter(owner => owner != id)
+}
+
+fn causing_entries(setup: Setup, id: EntryId, model: Model) -> List<EntryId> {
+  Set.of(visibility.causes(setup, id, model.values).map(cause => cause.owner)).keys()
+}
+
+// Says where a setting is changed, and whether that can be done on this model.
+pub fn whereabouts(setup: Setup, id: SettingId, model: Model) -> Text {
+  match setup.settings[id].source {
+    :fact => "a fact of the hardware"
+    :variable => "in no menu"
+    :option(entry) if model.visibility(entry) == :shown => "in {setup.path(entry)}"
+    :option(entry) => "its option {model.visibility(entry).predicate}"
+  }
 }

@@ -20,9 +20,8 @@ pub fn show(edit app: App, fleet: Fleet, menu: EntryId?) {
     }
 
     app.select(ui.list("entries", app.links.size, app.selected, row => {
-      match app.links[row] {
-        :entry(id) => entry_row(setup, model, id)
-      }
+      :entry(id) = app.links[row] else panic("a menu links only to entries")
+      entry_row(setup, model, id)
     }))
 
     hidden_count = setup.entries_in(menu).count(id => model.visibility(id) == :hidden)
@@ -34,6 +33,8 @@ pub fn show(edit app: App, fleet: Fleet, menu: EntryId?) {
   if app.selected_link() is :entry(id) and ui.is_pressed(:char('e'), help: "explain") {
     app.visit(fleet, :entry(id))
   }
+
+  if menu is some(id) and ui.is_pressed(:backspace) { app.locate(fleet, id) }
 
   help = if app.shows_hidden { "omit hidden" } else { "list hidden" }
   if ui.is_pressed(:char('h'), help: help) { app.toggle_hidden(fleet) }

@@ -94,3 +94,8 @@ pub fn Setup.entries_where(self, is_wanted: fn(EntryId) -> Bool) -> List<EntryId
 pub fn Setup.entries_in(self, menu: EntryId?) -> List<EntryId> {
   @entries_where(id => @entries[id].menu == menu)
 }
+
+// Returns the entries whose own conditions read a setting.
+pub fn Setup.readers_of(self, setting: SettingId) -> List<EntryId> {
+  @entries_where(id => @entries[id].rules.any(rule => rule.condition.settings().has(setting)))
+}

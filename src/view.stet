@@ -6,6 +6,7 @@ import ./app { App }
 import ./entry_page
 import ./fleet { Fleet }
 import ./menu_page
+import ./setting_page
 import ./widgets { muted }
 
 const chosen_model = Style { color: :cyan, bold: true }
@@ -20,11 +21,18 @@ pub fn show(edit app: App, fleet: Fleet) {
   })
 
   model_bar(app, fleet)
-  if ui.is_pressed(:enter, help: "open") { app.open_selected(fleet) }
+  if not app.links.is_empty() and ui.is_pressed(:enter, help: "open") { app.open_selected(fleet) }
   if app.can_go_back() and ui.is_pressed(:escape, help: "back") { app.go_back(fleet) }
   match app.page {
     :menu(menu) => menu_page.show(edit app, fleet, menu)
     :entry(id) => entry_page.show(edit app, fleet, id)
+    :setting(id) => setting_page.show(edit app, fleet, id)
+  }
+
+  if app.subject(fleet) is some(id) {
+    if app.page is not :menu(_) and ui.is_pressed(:char('m'), help: "menu") {
+      app.locate(fleet, id)
+    }
   }
 
   if ui.is_pressed(:right) { app.switch_model(fleet, 1) }

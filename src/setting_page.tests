@@ -1,0 +1,40 @@
+import ./screen { after, down, escape }
+
+// These open an option on travel-13, where it's hidden.
+const usb_boot = "{down}\r{down.repeat(3)}\r\t"
+const pxe_boot = "{down}\r{down.repeat(4)}\r\r\t"
+
+test "an explanation leads to the settings responsible, and back" {
+  expect after(usb_boot)
+    .shows("Setting fast_boot = on in Startup > Fast Boot Setting boot_delay = 2")
+
+  fast_boot = after("{usb_boot}\r")
+  expect fast_boot.shows("Fast Boot (fast_boot) On travel-13 it's on (in Startup > Fast Boot).")
+  expect fast_boot.shows("By model: office-14 off, travel-13 on, prototype ?")
+  expect fast_boot.shows(
+    "Set by Startup > Fast Boot shown Read by Main > Show Logo grayed out Read by Startup > USB Boot hidden"
+  )
+  expect after("{usb_boot}{down}\r{escape}").highlighted().last() is some(row)
+    and row.contains("boot_delay = 2")
+}
+
+test "a setting leads to its option's explanation" {
+  expect after("{usb_boot}\r\r").shows("Startup > Fast Boot It is shown on travel-13")
+}
+
+test "an explanation leads to the menu responsible" {
+  expect after("{pxe_boot}{down}\r").shows("Startup > Network Boot It is hidden on travel-13")
+}
+
+test "a fact has a page too" {
+  expect after("{pxe_boot}\t\r").shows("On prototype it's absent (a fact of the hardware).")
+}
+
+test "m goes to the subject's place in the menus, even if it's hidden" {
+  expect after("{usb_boot}\rm").highlighted() == ["Fast Boot [on]"]
+  expect after("{pxe_boot}m").highlighted() == ["PXE Boot [ipv4] hidden"]
+}
+
+test "Backspace goes up to the menu around this one" {
+  expect after("{pxe_boot}m\x7f").highlighted() == ["Network Boot > hidden"]
+}

@@ -1,5 +1,6 @@
 // Where the user is, and how she moves about. This module knows nothing about the screen.
 import ./explanation
+import ./fixes { Fix }
 import ./fleet { Fleet, Model, ModelId }
 import ./setup { EntryId, SettingId, Setup }
 
@@ -9,7 +10,7 @@ pub type Page =
   | setting(SettingId)
 
 // A row of a page, which can be selected and opened.
-pub type Link = entry(EntryId) | setting(SettingId)
+pub type Link = entry(EntryId) | setting(SettingId) | fix(Fix)
 
 // A page to come back to.
 type Visit { page: Page, selected: Size, link: Link? }
@@ -63,6 +64,7 @@ pub fn App.open_selected(edit self, fleet: Fleet) {
       @visit(fleet, :menu(id))
     :entry(id) => @visit(fleet, :entry(id))
     :setting(id) => @visit(fleet, :setting(id))
+    :fix(fix) => @visit(fleet, :setting(fix.setting))
   }
 }
 
@@ -103,7 +105,7 @@ fn entry_links(setup: Setup, id: EntryId, model: Model) -> List<Link> {
   settings =
     explanation.responsible_settings(setup, id, model).map(setting => Link.setting(setting))
   menus = explanation.responsible_menus(setup, id, model).map(menu => Link.entry(menu))
-  settings + menus
+  settings + menus + fixes.find(setup, id, model.values).map(fix => Link.fix(fix))
 }
 
 // A setting's own option comes first, if it has one.

@@ -10,7 +10,6 @@ import ./visibility { Cause }
 import ./widgets { muted, strong }
 
 const page_step = 4
-const max_link_rows = 6
 
 pub fn show(edit app: App, fleet: Fleet, id: EntryId) {
   setup = fleet.setup
@@ -18,26 +17,22 @@ pub fn show(edit app: App, fleet: Fleet, id: EntryId) {
   ui.column(height: :at_most(8), padding: (1, 0), () => {
     ui.label(setup.path(id), style: strong)
     ui.text(explanation.summary(setup, id, model), style: widgets.style_of(model.visibility(id)))
+    if model.visibility(id) != :shown {
+      ui.text(
+        explanation.fix_count_text(model.visibility(id), app.links.count(link => link is :fix(_)))
+      )
+    }
+
     if not setup.entries[id].help.is_empty() { ui.text(setup.entries[id].help, style: muted) }
   })
 
   ui.panel("Conditions (PgUp and PgDn scroll)", padding: (1, 0), () => conditions(setup, id, model))
   if not app.links.is_empty() {
-    ui.panel(
-      "Responsible",
-      height: :fixed(min(app.links.size, max_link_rows) + 2),
-      padding: (1, 0),
-      () => {
-        app.select(
-          ui.list(
-            "links",
-            app.links.size,
-            app.selected,
-            row => link_row(setup, model, app.links[row]),
-          )
-        )
-      },
-    )
+    ui.panel("Causes and fixes", height: :at_most(8), padding: (1, 0), () => {
+      app.select(ui.list("links", app.links.size, app.selected, height: :fit, row => {
+        link_row(setup, id, model, app.links[row])
+      }))
+    })
   }
 
   ui.intercept_keys(event => {
@@ -51,20 +46,19 @@ pub fn show(edit app: App, fleet: Fleet, id: EntryId) {
   })
 }
 
-fn link_row(setup: Setup, model: Model, link: Link) {
-  (kind, name, remark): (Str, Text, Text) = match link {
-    :setting(id) => (
-      "Setting",
-      widgets.assignments(setup, [id], model.values),
-      explanation.whereabouts(setup, id, model),
-    )
-    :entry(id) => ("Menu", setup.path(id), model.visibility(id).label)
+fn link_row(setup: Setup, id: EntryId, model: Model, link: Link) {
+  (kind, text): (Str, Text) = match link {
+    :setting(setting) => {
+      assignment = widgets.assignments(setup, [setting], model.values)
+      ("Setting", "{assignment} ({explanation.whereabouts(setup, setting, model)})")
+    }
+    :entry(menu) => ("Menu", setup.path(menu))
+    :fix(fix) => ("Fix", explanation.fix_text(setup, id, model, fix))
   }
 
   ui.row(gap: 1, () => {
-    ui.label(kind, width: :fixed(7))
-    ui.label(name, style: strong, width: :fill)
-    ui.label(remark, width: :fill)
+    ui.label(kind, style: strong, width: :fixed(7))
+    ui.text(text, width: :fill)
   })
 }
 

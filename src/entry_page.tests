@@ -50,3 +50,39 @@ test "the rule that's responsible comes first, and the rest scroll into view" {
   shown.press("\x1b[6~".repeat(20))
   expect shown.shows("line 31: false")
 }
+
+test "the fixes are listed, and each leads to its setting" {
+  var travel = after("{usb_boot}\t")
+  expect travel.shows("2 single setting changes would reveal it.")
+  expect travel.shows(
+    "Fix Set fast_boot to off to reveal it. Fix Set boot_delay to 3 to reveal it."
+  )
+  travel.press("{down.repeat(3)}\r")
+  expect travel.shows("Boot Menu Delay (boot_delay)")
+}
+
+test "it says so if there's no fix" {
+  expect after("{http_boot}\t\t").shows("No single setting change is sure to reveal it.")
+  expect not after(http_boot).shows("single setting change")
+}
+
+test "a fix warns of what may get in its way" {
+  menus = """
+    option a "A": off, on
+      hide if a == off and v == off
+      gray if a == on
+    variable v "V": off, on
+    """
+  var shown = screen.start(samples.fleet_of(menus, [("x", "a = off\nv = off")]))
+  shown.press("h\r")
+  expect shown.shows("Set a to on to reveal it, though it is grayed out (a: its option is hidden).")
+  expect shown.shows("Set v to on to reveal it (v: in no menu).")
+}
+
+test "a long list of fixes scrolls with the selection" {
+  choices = List.filled_by(50, at => "c{at}").join(", ")
+  menus = "option a \"A\": {choices}\n  hide if a == c0"
+  var shown = screen.start(samples.fleet_of(menus, [("x", "a = c0")]))
+  shown.press("h\r{down.repeat(60)}")
+  expect shown.shows("Set a to c49") and shown.shows("hide if a == c0")
+}

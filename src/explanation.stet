@@ -1,7 +1,8 @@
 // Puts the reasons for an entry's visibility into words.
+import ./fixes { Fix }
 import ./fleet { Model }
 import ./setup { EntryId, SettingId, Setup }
-import ./visibility
+import ./visibility { Visibility }
 
 // Returns a sentence that names each menu that's responsible.
 pub fn summary(setup: Setup, id: EntryId, model: Model) -> Text {
@@ -56,4 +57,28 @@ pub fn whereabouts(setup: Setup, id: SettingId, model: Model) -> Text {
     :option(entry) if model.visibility(entry) == :shown => "in {setup.path(entry)}"
     :option(entry) => "its option {model.visibility(entry).predicate}"
   }
+}
+
+// Says what a fix does for an entry, and warns if it can't be made from this model's menus.
+pub fn fix_text(setup: Setup, id: EntryId, model: Model, fix: Fix) -> Text {
+  setting = setup.settings[fix.setting]
+  var text = "Set {setting.name} to {setting.domain.value_text(fix.value)} to {goal(model.visibility(id))} it"
+  if fix.outcome != :shown { text.add(", though it {fix.outcome.predicate}") }
+  if not (setting.source is :option(own) and model.visibility(own) == :shown) {
+    text.add(" ({setting.name}: {whereabouts(setup, fix.setting, model)})")
+  }
+
+  text + "."
+}
+
+pub fn fix_count_text(state: Visibility, count: Size) -> Text {
+  if count == 0 {
+    return "No single setting change is sure to {goal(state)} it."
+  }
+
+  "{count.with_noun("single setting change", "single setting changes")} would {goal(state)} it."
+}
+
+fn goal(state: Visibility) -> Str {
+  if state is :hidden | :maybe_hidden { "reveal" } else { "enable" }
 }

@@ -6,7 +6,7 @@ const pxe_boot = "{down}\r{down.repeat(4)}\r\r\t"
 
 test "an explanation leads to the settings responsible, and back" {
   expect after(usb_boot)
-    .shows("Setting fast_boot = on in Startup > Fast Boot Setting boot_delay = 2")
+    .shows("Setting fast_boot = on (in Startup > Fast Boot) Setting boot_delay = 2")
 
   fast_boot = after("{usb_boot}\r")
   expect fast_boot.shows("Fast Boot (fast_boot) On travel-13 it's on (in Startup > Fast Boot).")

@@ -2,12 +2,14 @@
 import ./explanation
 import ./fixes { Fix }
 import ./fleet { Fleet, Model, ModelId }
+import ./search
 import ./setup { EntryId, SettingId, Setup }
 
 pub type Page =
   | menu(EntryId?)  // none is the top level
   | entry(EntryId)  // its explanation
   | setting(SettingId)
+  | search(query: Text)
 
 // A row of a page, which can be selected and opened.
 pub type Link = entry(EntryId) | setting(SettingId) | fix(Fix)
@@ -51,6 +53,11 @@ pub fn App.visit(edit self, fleet: Fleet, page: Page) {
   @refresh(fleet, none)
 }
 
+pub fn App.search_for(edit self, fleet: Fleet, query: Str) {
+  (@page, @selected) = (:search(query), 0)
+  @refresh(fleet, none)
+}
+
 pub fn App.go_back(edit self, fleet: Fleet) {
   visit = @history.pop() else return
   (@page, @selected) = (visit.page, visit.selected)
@@ -73,7 +80,7 @@ pub fn App.subject(self, fleet: Fleet) -> EntryId? {
   match @page {
     :entry(id) => id
     :setting(id) if fleet.setup.settings[id].source is :option(entry) => entry
-    :menu(_) | :setting(_) => if @selected_link() is :entry(id) { id } else { none }
+    :menu(_) | :setting(_) | :search(_) => if @selected_link() is :entry(id) { id } else { none }
   }
 }
 
@@ -98,6 +105,8 @@ fn App.list_links(self, fleet: Fleet) -> List<Link> {
       .map(id => Link.entry(id))
     :entry(id) => entry_links(fleet.setup, id, model)
     :setting(id) => setting_links(fleet.setup, id)
+    :search(query) => search.entries(fleet.setup, query).map(id => Link.entry(id))
+      + search.settings_outside_menus(fleet.setup, query).map(id => Link.setting(id))
   }
 }
 

@@ -33,7 +33,7 @@ pub fn show(edit app: App, fleet: Fleet, id: SettingId) {
           if setting.source == :option(entry) { "Set by" } else { "Read by" },
           width: :fixed(7),
         )
-        ui.label(setup.path(entry), width: :fill)
+        widgets.path_label(setup, entry)
         widgets.visibility_label(model.visibility(entry))
       })
     }))

@@ -12,7 +12,7 @@ test "an explanation leads to the settings responsible, and back" {
   expect fast_boot.shows("Fast Boot (fast_boot) On travel-13 it's on (in Startup > Fast Boot).")
   expect fast_boot.shows("By model: office-14 off, travel-13 on, prototype ?")
   expect fast_boot.shows(
-    "Set by Startup > Fast Boot shown Read by Main > Show Logo grayed out Read by Startup > USB Boot hidden"
+    "Set by Fast Boot Startup shown Read by Show Logo Main grayed out Read by USB Boot Startup hidden"
   )
   expect after("{usb_boot}{down}\r{escape}").highlighted().last() is some(row)
     and row.contains("boot_delay = 2")

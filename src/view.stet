@@ -6,6 +6,7 @@ import ./app { App }
 import ./entry_page
 import ./fleet { Fleet }
 import ./menu_page
+import ./search_page
 import ./setting_page
 import ./widgets { muted }
 
@@ -27,7 +28,16 @@ pub fn show(edit app: App, fleet: Fleet) {
     :menu(menu) => menu_page.show(edit app, fleet, menu)
     :entry(id) => entry_page.show(edit app, fleet, id)
     :setting(id) => setting_page.show(edit app, fleet, id)
+    :search(query) => search_page.show(edit app, fleet, query)
   }
+
+  if app.page is not :search(_) { letter_keys(edit app, fleet) }
+  ui.key_help()
+}
+
+// These are for every page but the search, where they'd be typed into the query.
+fn letter_keys(edit app: App, fleet: Fleet) {
+  if ui.is_pressed(:char('/'), help: "search") { app.visit(fleet, :search("")) }
 
   if app.subject(fleet) is some(id) {
     if app.page is not :menu(_) and ui.is_pressed(:char('m'), help: "menu") {
@@ -38,7 +48,6 @@ pub fn show(edit app: App, fleet: Fleet) {
   if ui.is_pressed(:right) { app.switch_model(fleet, 1) }
   if ui.is_pressed(:left) { app.switch_model(fleet, -1) }
   if ui.is_pressed(:char('q'), help: "quit") { ui.quit() }
-  ui.key_help()
 }
 
 // Names all the models if there's room, and otherwise just the chosen one.

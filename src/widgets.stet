@@ -1,8 +1,8 @@
 // Pieces of the screen that several pages use.
 import extra/term_ui as ui
-import extra/tui { Style }
+import extra/tui { Run, Style }
 import ./condition { Values }
-import ./setup { SettingId, Setup }
+import ./setup { EntryId, SettingId, Setup }
 import ./visibility { Visibility }
 
 pub const muted = Style { dim: true }
@@ -20,6 +20,17 @@ pub table style_of(visibility: Visibility) -> Style {
 
 pub fn visibility_label(visibility: Visibility) {
   ui.label(visibility.label, style: style_of(visibility), width: :fixed(visibility_width))
+}
+
+// The title comes before its menus, so that it isn't what gets cut off on a narrow screen.
+pub fn path_label(setup: Setup, id: EntryId) {
+  entry = setup.entries[id]
+  menus = if entry.menu is some(menu) { "  {setup.path(menu)}" } else { "" }
+  ui.styled_text(
+    [Run { text: entry.title }, Run { text: menus, style: muted }],
+    wraps: false,
+    width: :fill,
+  )
 }
 
 // A missing value is shown as ?, which can't be mistaken for a choice.

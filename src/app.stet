@@ -4,12 +4,15 @@ import ./fixes { Fix }
 import ./fleet { Fleet, Model, ModelId }
 import ./search
 import ./setup { EntryId, SettingId, Setup }
+import ./visibility
 
 pub type Page =
   | menu(EntryId?)  // none is the top level
   | entry(EntryId)  // its explanation
   | setting(SettingId)
   | search(query: Text)
+  | comparison(EntryId)
+  | differences
 
 // A row of a page, which can be selected and opened.
 pub type Link = entry(EntryId) | setting(SettingId) | fix(Fix)
@@ -69,6 +72,7 @@ pub fn App.open_selected(edit self, fleet: Fleet) {
   match link {
     :entry(id) if @page is :menu(_) and fleet.setup.entries[id].kind is :menu =>
       @visit(fleet, :menu(id))
+    :entry(id) if @page is :differences => @visit(fleet, :comparison(id))
     :entry(id) => @visit(fleet, :entry(id))
     :setting(id) => @visit(fleet, :setting(id))
     :fix(fix) => @visit(fleet, :setting(fix.setting))
@@ -78,9 +82,13 @@ pub fn App.open_selected(edit self, fleet: Fleet) {
 // Returns the entry that the page is about, or else the one that's selected.
 pub fn App.subject(self, fleet: Fleet) -> EntryId? {
   match @page {
-    :entry(id) => id
+    :entry(id) | :comparison(id) => id
     :setting(id) if fleet.setup.settings[id].source is :option(entry) => entry
-    :menu(_) | :setting(_) | :search(_) => if @selected_link() is :entry(id) { id } else { none }
+    :menu(_) | :setting(_) | :search(_) | :differences => if @selected_link() is :entry(id) {
+      id
+    } else {
+      none
+    }
   }
 }
 
@@ -105,6 +113,9 @@ fn App.list_links(self, fleet: Fleet) -> List<Link> {
       .map(id => Link.entry(id))
     :entry(id) => entry_links(fleet.setup, id, model)
     :setting(id) => setting_links(fleet.setup, id)
+    :comparison(id) => comparison_links(fleet.setup, id)
+    :differences =>
+      fleet.setup.entries_where(id => fleet.visibility_differs(id)).map(id => Link.entry(id))
     :search(query) => search.entries(fleet.setup, query).map(id => Link.entry(id))
       + search.settings_outside_menus(fleet.setup, query).map(id => Link.setting(id))
   }
@@ -123,4 +134,10 @@ fn setting_links(setup: Setup, id: SettingId) -> List<Link> {
   if setup.settings[id].source is :option(own) { entries.add(own) }
   entries.extend(setup.readers_of(id))
   entries.keys().map(entry => Link.entry(entry))
+}
+
+// The entry comes first, and then each setting that its conditions or its menus' read.
+fn comparison_links(setup: Setup, id: EntryId) -> List<Link> {
+  read = visibility.rules_on_trail(setup, id).flat_map(cause => cause.rule.condition.settings())
+  [Link.entry(id)] + Set.of(read).keys().map(setting => Link.setting(setting))
 }

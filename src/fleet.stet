@@ -1,6 +1,6 @@
 // The menus, together with the models that share them.
 import ./condition { Values }
-import ./setup { EntryId, Setup }
+import ./setup { EntryId, SettingId, Setup }
 import ./visibility { Visibility }
 
 pub type ModelId = index of Fleet.models
@@ -20,3 +20,11 @@ pub fn Model.new(name: Str, take values: Values, setup: Setup) -> Model {
 }
 
 pub fn Model.visibility(self, id: EntryId) -> Visibility { @visibilities[Int(id)] }
+
+pub fn Fleet.visibility_differs(self, id: EntryId) -> Bool {
+  @models.any(model => model.visibility(id) != @models[0].visibility(id))
+}
+
+pub fn Fleet.value_differs(self, id: SettingId) -> Bool {
+  @models.any(model => model.values.get(id) != @models[0].values.get(id))
+}

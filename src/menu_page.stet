@@ -30,14 +30,13 @@ pub fn show(edit app: App, fleet: Fleet, menu: EntryId?) {
     }
   })
 
-  if app.selected_link() is :entry(id) and ui.is_pressed(:char('e'), help: "explain") {
+  if app.selected_link() is :entry(id) and ui.is_pressed(:char('e'), help: "why") {
     app.visit(fleet, :entry(id))
   }
 
   if menu is some(id) and ui.is_pressed(:backspace) { app.locate(fleet, id) }
 
-  help = if app.shows_hidden { "omit hidden" } else { "list hidden" }
-  if ui.is_pressed(:char('h'), help: help) { app.toggle_hidden(fleet) }
+  if ui.is_pressed(:char('h'), help: "hidden") { app.toggle_hidden(fleet) }
 }
 
 fn entry_row(setup: Setup, model: Model, id: EntryId) {

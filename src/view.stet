@@ -3,6 +3,7 @@ import unicode
 import extra/term_ui as ui
 import extra/tui { Style }
 import ./app { App }
+import ./compare_page
 import ./entry_page
 import ./fleet { Fleet }
 import ./menu_page
@@ -29,6 +30,8 @@ pub fn show(edit app: App, fleet: Fleet) {
     :entry(id) => entry_page.show(edit app, fleet, id)
     :setting(id) => setting_page.show(edit app, fleet, id)
     :search(query) => search_page.show(edit app, fleet, query)
+    :comparison(id) => compare_page.show_entry(edit app, fleet, id)
+    :differences => compare_page.show_differences(edit app, fleet)
   }
 
   if app.page is not :search(_) { letter_keys(edit app, fleet) }
@@ -43,6 +46,14 @@ fn letter_keys(edit app: App, fleet: Fleet) {
     if app.page is not :menu(_) and ui.is_pressed(:char('m'), help: "menu") {
       app.locate(fleet, id)
     }
+
+    if app.page is not :comparison(_) and ui.is_pressed(:char('c'), help: "compare") {
+      app.visit(fleet, :comparison(id))
+    }
+  }
+
+  if app.page is not :differences and ui.is_pressed(:char('d'), help: "diff") {
+    app.visit(fleet, :differences)
   }
 
   if ui.is_pressed(:right) { app.switch_model(fleet, 1) }

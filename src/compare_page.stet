@@ -1,0 +1,81 @@
+// Tables with a column for each model: one entry and its settings, or all the entries that differ.
+import unicode
+import extra/term_ui as ui
+import extra/tui { Style }
+import ./app { App, Link }
+import ./explanation
+import ./fleet { Fleet, Model }
+import ./setup { EntryId }
+import ./widgets { muted }
+
+// The first column keeps at least this much room.
+const name_width = 24
+
+pub fn show_entry(edit app: App, fleet: Fleet, id: EntryId) {
+  setup = fleet.setup
+  ui.panel("Compare {setup.path(id)}", padding: (1, 0), () => {
+    model_table(edit app, fleet, (link, model) => match link {
+      :entry(_) => widgets.visibility_label(model.visibility(id))
+      :setting(setting) => {
+        is_deciding = explanation.responsible_settings(setup, id, model).has(setting)
+        ui.label(widgets.value_text(setup, setting, model.values), style: Style {
+          underline: is_deciding,
+          dim: not is_deciding,
+        })
+      }
+      :fix(_) => panic("a comparison has no fixes")
+    })
+
+    ui.text("* differs between models. Deciding values are underlined. ? is missing.", style: muted)
+  })
+}
+
+pub fn show_differences(edit app: App, fleet: Fleet) {
+  ui.panel("Entries whose visibility differs", padding: (1, 0), () => {
+    if app.links.is_empty() {
+      ui.label("Every entry has the same visibility on all the models.")
+    }
+
+    model_table(edit app, fleet, (link, model) => {
+      :entry(id) = link else panic("only entries have a visibility")
+      widgets.visibility_label(model.visibility(id))
+    })
+  })
+}
+
+// Shows a row for each link. If the models don't all fit, it shows the group with the chosen one.
+fn model_table(edit app: App, fleet: Fleet, cell: fn(Link, Model)) {
+  longest_name = fleet.models.map(model => unicode.display_width(model.name)).max()
+    else panic("a fleet has a model")
+  width = max(longest_name, widgets.visibility_width)
+  ui.with_size((room, _) => ui.column(height: :fill, () => {
+    group_size = max((room - name_width) / (width + 2), 1)
+    first = Int(app.model) / group_size * group_size
+    models = fleet.models[first..].first_items(group_size)
+    columns = [ui.TableColumn { title: "" }]
+      + models.map(model => ui.TableColumn { title: model.name, width: :fixed(width) })
+    app.select(ui.table_list("table", columns, app.links.size, app.selected, (row, column) => {
+      if column == 0 {
+        row_name(fleet, app.links[row])
+      } else {
+        cell(app.links[row], models[column - 1])
+      }
+    }))
+
+    if models.size < fleet.models.size {
+      ui.label(
+        "Models {first + 1} to {first + models.size} of {fleet.models.size}. Tab reaches the others.",
+        style: muted,
+      )
+    }
+  }))
+}
+
+fn row_name(fleet: Fleet, link: Link) {
+  match link {
+    :entry(id) => widgets.path_label(fleet.setup, id)
+    :setting(id) =>
+      ui.label("{if fleet.value_differs(id) { "*" } else { " " }} {fleet.setup.settings[id].name}")
+    :fix(_) => panic("a comparison has no fixes")
+  }
+}

@@ -1,0 +1,51 @@
+import ./samples
+import ./screen { after, down }
+
+const compare_usb_boot = "/usb\rc"
+
+test "an entry is compared with every setting that could affect it" {
+  shown = after(compare_usb_boot)
+  expect shown.shows("office-14 travel-13 prototype USB Boot Startup shown hidden may be hidden")
+  expect shown.shows("* fast_boot off on ? boot_delay 2 2 2 * admin_password set unset set")
+}
+
+test "each model's deciding values are underlined" {
+  row = after(compare_usb_boot).frame
+      .runs()
+      .first_where(runs => runs.any(run => run.text.contains("boot_delay")))
+    else panic("no such row")
+  expect row.filter(run => run.text.trim() == "2").map(run => run.style.underline)
+    == [false, true, false]
+}
+
+test "a comparison includes the settings of the menus around the entry" {
+  expect after("/http\rc").shows("* lan fitted fitted absent * network_stack on off ? boot_mode")
+}
+
+test "a comparison leads to the explanation and to the settings" {
+  expect after("{compare_usb_boot}\t\r").shows("It is hidden on travel-13")
+  expect after("{compare_usb_boot}{down}\r").shows("Fast Boot (fast_boot)")
+}
+
+test "d lists just the entries that differ, and each opens its comparison" {
+  shown = after("d")
+  expect shown.shows("Show Logo Main shown grayed out may be grayed Boot Mode Startup grayed out")
+  expect shown.shows("USB Boot Startup shown hidden may be hidden")
+  expect not shown.shows("Language") and not shown.shows("Debug Port")
+  expect after("d{down}{down}\r").shows("Compare Startup > USB Boot")
+}
+
+test "it says so if the models agree" {
+  var shown =
+    screen.start(samples.fleet_of(samples.menus, [("a", samples.office), ("b", samples.office)]))
+  shown.press("d")
+  expect shown.shows("Every entry has the same visibility")
+}
+
+test "models that don't fit come into view when they're chosen" {
+  var narrow = screen.start(samples.laptops(), (60, 24))
+  narrow.press(compare_usb_boot)
+  expect narrow.shows("Models 1 to 2 of 3") and narrow.shows("* fast_boot off on boot_delay")
+  narrow.press("\t\t")
+  expect narrow.shows("Models 3 to 3 of 3") and narrow.shows("* fast_boot ? boot_delay")
+}

@@ -18,3 +18,34 @@ test "the selection stays on its entry when rows above it come and go" {
   shown.press("{down}\t")
   expect shown.highlighted() == ["Two"]
 }
+
+const keys: List<Text> = [
+  "\r",
+  "\t",
+  down,
+  down,
+  screen.up,
+  screen.escape,
+  "\x7f",
+  "e",
+  "h",
+  "/",
+  "m",
+  "c",
+  "d",
+  "o",
+  "\x1b[F",
+  "\x1b[6~",
+]
+
+test "no keys cause a panic or a stray selection, at any size" (
+  choices: [u8; 24],
+  columns: u8,
+  rows: u8,
+) {
+  var shown = screen.start(samples.laptops(), (columns % 100, rows % 30))
+  for choice in choices {
+    shown.press(keys[choice % keys.size])
+    expect shown.app.links.is_empty() or shown.app.selected_link() is not none
+  }
+}

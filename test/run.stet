@@ -1,46 +1,22 @@
-// Types into the built program, PROGRAM, on a terminal of its own, and checks what it draws.
-//
-// Keep this to starting, a key or two and quitting. Test whole screens with a ui.Session.
-import exec
+// Follows a vanished option from the search to its fix, in the built program.
 import io
-import net
-import settings
-import tasks
-import extra/tui
+import ./driver
 
-// Plays the program's output on `screen`, which is a terminal emulator, until that shows `text`.
-fn wait_for(terminal: net.Conn, edit screen: tui.Pane, text: Str) {
-  while not screen.frame(0).text().contains(text) {
-    output = tasks.limit_waits(10s, () => terminal.next()) catch _ { none }
-    _ = screen.push(output else panic("it didn't show {text}, but {screen.frame(0).text()}"))
-  }
-}
+const menus: Str = embed "../examples/menus.txt"
+const office: Str = embed "../examples/office-14.txt"
+const travel: Str = embed "../examples/travel-13.txt"
 
 fn main() {
-  program = settings.program("PROGRAM") else panic("PROGRAM isn't set")
-  options = exec.Start {
-    input: :terminal,
-    output: :terminal,
-    rows: 24,
-    columns: 80,
-    input_permit: exec.any_input(),
-  }
+  io.save("menus.txt", menus)
+  io.save("office-14.txt", office)
+  io.save("travel-13.txt", travel)
 
-  io.save(
-    "menus.txt",
-    "option fast \"Fast Boot\": off, on\naction \"USB Boot\"\n  hide if fast == on",
-  )
-  io.save("travel.txt", "fast = on")
-  :started(child) =
-    exec.start("{program} menus.txt travel.txt", options) else panic("it didn't start")
-  terminal = Exec.stream(child, :input) else panic("it has no terminal")
-  var screen = tui.Pane.new(80, 24, 0)
-  wait_for(terminal, edit screen, "1 hidden entry")
-  terminal.add("h".bytes)
-  wait_for(terminal, edit screen, "USB Boot")
-  terminal.add("q".bytes)
-
-  // Read to the end, since it can't end while the terminal's buffer is full.
-  while tasks.limit_waits(10s, () => terminal.next()) is not none {}
-  if not exec.wait_for_end(child) is :exited(0) { panic("it didn't end cleanly") }
+  var program = driver.start(["menus.txt", "office-14.txt", "travel-13.txt"])
+  program.wait_for("Startup")
+  program.press("\t/usb\r", "It is hidden on travel-13")
+  program.wait_for("Set fast_boot to off to reveal it.")
+  program.press("\r", "By model: office-14 off, travel-13 on")
+  program.press("\x1b", "Causes and fixes")
+  program.press("c", "* fast_boot")
+  program.quit()
 }

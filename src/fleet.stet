@@ -15,6 +15,10 @@ pub type Model {
 }
 
 pub fn Model.new(name: Str, take values: Values, setup: Setup) -> Model {
+  claim every at in 0..setup.entries.size {
+    result.visibility(EntryId(at)) == visibility.of(setup, EntryId(at), result.values)
+  }
+
   visibilities = List.filled_by(setup.entries.size, at => visibility.of(setup, EntryId(at), values))
   Model { name, values, visibilities }
 }

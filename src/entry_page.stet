@@ -9,8 +9,6 @@ import ./setup { EntryId, Rule, Setup }
 import ./visibility { Cause }
 import ./widgets { muted, strong }
 
-const page_step = 4
-
 pub fn show(edit app: App, fleet: Fleet, id: EntryId) {
   setup = fleet.setup
   model = fleet.models[app.model]
@@ -26,19 +24,28 @@ pub fn show(edit app: App, fleet: Fleet, id: EntryId) {
     if not setup.entries[id].help.is_empty() { ui.text(setup.entries[id].help, style: muted) }
   })
 
-  ui.panel("Conditions (PgUp and PgDn scroll)", padding: (1, 0), () => conditions(setup, id, model))
-  if not app.links.is_empty() {
-    ui.panel("Causes and fixes", height: :at_most(8), padding: (1, 0), () => {
+  ui.with_size((_, room) => ui.column(height: :fill, () => {
+    ui.panel("Conditions (PgUp and PgDn scroll)", padding: (1, 0), () => ui.with_size((_, rows) => {
+      conditions(setup, id, model)
+      scroll_keys(rows)
+    }))
+
+    if app.links.is_empty() { return }
+    ui.panel("Causes and fixes", height: :at_most(room / 2), padding: (1, 0), () => {
       app.select(ui.list("links", app.links.size, app.selected, height: :fit, row => {
         link_row(setup, id, model, app.links[row])
       }))
     })
-  }
+  }))
+}
 
+// Takes Page Up and Page Down from the list that has the focus, to scroll a panel of this height.
+fn scroll_keys(rows: Size) {
+  step = max(rows - 1, 1)
   ui.intercept_keys(event => {
     match event {
-      :key(:page_up, _) => ui.scroll_by("conditions", -page_step)
-      :key(:page_down, _) => ui.scroll_by("conditions", page_step)
+      :key(:page_up, _) => ui.scroll_by("conditions", -step)
+      :key(:page_down, _) => ui.scroll_by("conditions", step)
       else => return false
     }
 

@@ -86,3 +86,19 @@ test "a long list of fixes scrolls with the selection" {
   shown.press("h\r{down.repeat(60)}")
   expect shown.shows("Set a to c49") and shown.shows("hide if a == c0")
 }
+
+test "scrolling skips no line on a short screen" {
+  var short = screen.start(samples.laptops(), (80, 13))
+  short.press("\t/http\r")
+  var seen = ""
+  for _ in 0..6 {
+    seen.add(short.frame.text())
+    short.press("\x1b[6~")
+  }
+
+  for line in [
+    "line 25", "hide if lan", "with lan", "line 30", "hide if boot_mode", "with boot_mode",
+  ] {
+    expect seen.contains(line)
+  }
+}

@@ -1,7 +1,7 @@
 // Tables with a column for each model: one entry and its settings, or all the entries that differ.
 import unicode
 import extra/term_ui as ui
-import extra/tui { Style }
+import extra/tui { Run, Style }
 import ./app { App, Link }
 import ./explanation
 import ./fleet { Fleet, Model }
@@ -18,10 +18,11 @@ pub fn show_entry(edit app: App, fleet: Fleet, id: EntryId) {
       :entry(_) => widgets.visibility_label(model.visibility(id))
       :setting(setting) => {
         is_deciding = explanation.responsible_settings(setup, id, model).has(setting)
-        ui.label(widgets.value_text(setup, setting, model.values), style: Style {
-          underline: is_deciding,
-          dim: not is_deciding,
-        })
+        style = Style { underline: is_deciding, dim: not is_deciding }
+        ui.styled_text(
+          [Run { text: widgets.value_text(setup, setting, model.values), style }],
+          wraps: false,
+        )
       }
       :fix(_) => panic("a comparison has no fixes")
     })

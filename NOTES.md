@@ -12,3 +12,16 @@
 4. Any single change that's offered as a fix really does reveal the option. If there's such a change, one is offered.
 5. A search finds an option whether or not it's hidden.
 6. A mistake in a file is reported with its line, and never skipped. No file is ever changed.
+
+## Other rules
+- An entry that a missing value might hide stays in its menu, marked "may be hidden". That and "may be grayed" count as visibilities of their own when models are compared.
+- A comparison with a missing value is unknown even if the setting's range would settle it.
+- Supplying a missing value counts as a single change. A change that leaves the entry "may be hidden" isn't a fix.
+- Every choice that works is offered. For a number, only the working value nearest the saved one is offered, the lower on a tie, or the lowest if the value is missing.
+- In an explanation, the conditions responsible come first, with their deciding parts in reverse video. The deciding parts of the other conditions are underlined.
+- A search needs every word, in any case. Matches in an entry's title or name come first, then those that need its help text or its menus' titles, and then facts and variables.
+- A hidden or grayed-out menu can be entered here, and says that it is. Going to a hidden entry's place in the menus turns on the listing of hidden entries.
+- Saved settings are refused if they name a setting that isn't described, give one twice, or give a value that it doesn't allow.
+- Models whose files have the same name are named by their paths.
+- Parentheses and `not` nest at most 500 deep.
+- The exit code is 1 for a bad file or no terminal, 2 for a bad command line, and 130 after Ctrl-C.

@@ -47,6 +47,15 @@ pub spec fn is_free_of(setup: Setup, id: EntryId, effect: Effect, values: Values
     and not has_rule(setup, id, effect, values, :unknown)
 }
 
+// What an entry's visibility is. Hiding outranks graying, and what's sure outranks what may be.
+pub spec fn verdict(setup: Setup, id: EntryId, values: Values) -> Visibility {
+  if has_rule(setup, id, :hide, values, :yes) { return :hidden }
+  if has_rule(setup, id, :hide, values, :unknown) { return :maybe_hidden }
+  if has_rule(setup, id, :gray, values, :yes) { return :grayed }
+  if has_rule(setup, id, :gray, values, :unknown) { return :maybe_grayed }
+  :shown
+}
+
 // Returns whether the rules of an entry and its menus have this effect on it.
 fn applies(setup: Setup, id: EntryId, effect: Effect, values: Values) -> Truth {
   claim (result == :yes) == has_rule(setup, id, effect, values, :yes)
@@ -62,6 +71,7 @@ fn applies(setup: Setup, id: EntryId, effect: Effect, values: Values) -> Truth {
 }
 
 pub fn of(setup: Setup, id: EntryId, values: Values) -> Visibility {
+  claim result == verdict(setup, id, values)
   claim (result == :hidden) == is_hidden(setup, id, values)
   claim (result is :shown | :maybe_grayed | :grayed) == is_free_of(setup, id, :hide, values)
   claim if is_free_of(setup, id, :hide, values) {
@@ -91,8 +101,25 @@ table is_reason_for(visibility: Visibility, effect: Effect, truth: Truth) -> Boo
   _             | _     | _        => false
 }
 
+// The rule is one of those that give the entry its visibility.
+pub spec fn is_to_blame(setup: Setup, id: EntryId, values: Values, cause: Cause) -> Bool {
+  truth = meaning(cause.rule.condition, values)
+  is_on_trail(setup, id, cause) and match verdict(setup, id, values) {
+    :hidden => cause.rule.effect == :hide and truth == :yes
+    :maybe_hidden => cause.rule.effect == :hide and truth == :unknown
+    :grayed => cause.rule.effect == :gray and truth == :yes
+    :maybe_grayed => cause.rule.effect == :gray and truth == :unknown
+    :shown => truth == :no
+  }
+}
+
 // Returns the rules that give an entry its visibility, starting from the outermost menu's.
 pub fn causes(setup: Setup, id: EntryId, values: Values) -> List<Cause> {
+  claim every cause: Cause { result.has(cause) == is_to_blame(setup, id, values, cause) }
+
+  // Nothing is hidden or grayed out, or said to be perhaps, without a reason.
+  claim if verdict(setup, id, values) != :shown { result.size > 0 }
+
   // If it's hidden, every rule that's blamed does hide it, and none that does is left out.
   claim if is_hidden(setup, id, values) {
     every cause: Cause {
@@ -119,6 +146,15 @@ pub spec fn is_on_trail(setup: Setup, id: EntryId, cause: Cause) -> Bool {
 // Returns every rule that could affect an entry, starting from the outermost menu's.
 pub fn rules_on_trail(setup: Setup, id: EntryId) -> List<Cause> {
   claim every cause: Cause { result.has(cause) == is_on_trail(setup, id, cause) }
+  claim every values: Values {
+    every effect: Effect {
+      every truth: Truth {
+        has_rule(setup, id, effect, values, truth) == any cause in result {
+          cause.rule.effect == effect and meaning(cause.rule.condition, values) == truth
+        }
+      }
+    }
+  }
 
   entry = setup.entries[id]
   outer = if entry.menu is some(menu) { rules_on_trail(setup, menu) } else { List<Cause>() }
@@ -137,6 +173,38 @@ pub proof fn hidden_menu_hides_all_inside(
 
   if id != menu and setup.entries[id].menu is some(next) {
     hidden_menu_hides_all_inside(setup, next, menu, values)
+  }
+}
+
+// A menu that's blamed is itself just as hidden or grayed out as the entry, as the explanation
+// says.
+pub proof fn blamed_menu_shares_verdict(setup: Setup, id: EntryId, values: Values, cause: Cause) {
+  require is_to_blame(setup, id, values, cause)
+  claim verdict(setup, cause.owner, values) == verdict(setup, id, values)
+
+  prove every effect: Effect {
+    every truth: Truth {
+      if has_rule(setup, cause.owner, effect, values, truth) {
+        has_rule(setup, id, effect, values, truth)
+      }
+    }
+  } by {
+    rules_are_inherited(setup, id, cause.owner, values)
+  }
+}
+
+proof fn rules_are_inherited(setup: Setup, id: EntryId, menu: EntryId, values: Values) {
+  require is_within(setup, id, menu)
+  claim every effect: Effect {
+    every truth: Truth {
+      if has_rule(setup, menu, effect, values, truth) { has_rule(setup, id, effect, values, truth) }
+    }
+  }
+
+  decreases Int(id)
+
+  if id != menu and setup.entries[id].menu is some(next) {
+    rules_are_inherited(setup, next, menu, values)
   }
 }
 

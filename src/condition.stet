@@ -33,6 +33,12 @@ pub fn Operand.value(self, values: Values) -> Int? {
 
 pub fn Comparison.truth(self, values: Values) -> Truth {
   claim (result == :unknown) == (@left.value(values) is none or @right.value(values) is none)
+  claim if @left.value(values) is some(a) and @right.value(values) is some(b) {
+    (result == :yes)
+      == ((a < b and @relation is :below | :at_most | :unequal)
+        or (a == b and @relation is :equal | :at_most | :at_least)
+        or (a > b and @relation is :above | :at_least | :unequal))
+  }
 
   left = @left.value(values) else return :unknown
   right = @right.value(values) else return :unknown
@@ -110,9 +116,25 @@ pub spec fn come_out_alike(comparisons: [Comparison], a: Values, b: Values) -> B
   every comparison in comparisons { comparison.truth(a) == comparison.truth(b) }
 }
 
+// The comparison has a say in the condition's answer: no `and` or `or` around it overrules the part
+// that it's in.
+pub spec fn has_a_say(condition: Condition, values: Values, comparison: Comparison) -> Bool {
+  match condition {
+    :compare(own) => own == comparison
+    :negation(inner) => has_a_say(inner, values, comparison)
+    :all_of(parts) | :any_of(parts) => any part in parts {
+      meaning(part, values) == meaning(condition, values) and has_a_say(part, values, comparison)
+    }
+  }
+}
+
 // Returns the comparisons that give the condition its answer, in the order they're written. A part
 // of an `and` or an `or` counts if it has the same answer as the whole.
 pub fn Condition.deciding(self, values: Values) -> List<Comparison> {
+  claim every comparison: Comparison {
+    result.has(comparison) == has_a_say(self, values, comparison)
+  }
+
   // They're enough to decide it, whatever happens to the rest.
   claim if meaning(self, values) != :unknown {
     every other: Values {
@@ -133,6 +155,12 @@ pub fn Condition.deciding(self, values: Values) -> List<Comparison> {
       whole = @truth(values)
       var found = List<Comparison>()
       for at, part in parts {
+        invariant every comparison: Comparison {
+          found.has(comparison) == any done in parts[..at] {
+            meaning(done, values) == whole and has_a_say(done, values, comparison)
+          }
+        }
+
         invariant every done in parts[..at] {
           if meaning(done, values) == whole == :unknown { found.size > 0 }
         }

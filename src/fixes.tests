@@ -1,4 +1,5 @@
 import ./fleet { Fleet }
+import ./plain_model { World, entry_count, model_count }
 import ./samples
 
 fn offered(fleet: Fleet, model: Size, title: Str) -> List<Text> {
@@ -54,4 +55,17 @@ test "a number moves as little as it can, and stays in its range" {
   expect offered_for("n >= m", "n = 4\nm = 2") == ["n=1 shown", "m=5 shown"]
   expect offered_for("n < 9223372036854775807", "n = -9223372036854775808")
     == ["n=9223372036854775807 shown"]
+}
+
+test "the fixes are those that the plain model finds by trying every value" (world: World) {
+  fleet = world.loaded()
+  for at, model in fleet.models {
+    for entry in 0..entry_count {
+      found = find(fleet.setup, EntryId(entry), model.values)
+        .map(fix => "{fleet.setup.settings[fix.setting].name}={fix.value} {fix.outcome}")
+      expected =
+        world.fixes(entry, world.saved(at)).map(fix => "s{fix.which}={fix.value} {fix.outcome}")
+      expect found.sorted() == expected.sorted()
+    }
+  }
 }

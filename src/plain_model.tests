@@ -1,128 +1,265 @@
-// Compares the program with a plain model of SPEC.md's rules, on small generated setups. Each one
-// is written out as text, so the parsers are covered too. The model calls none of the program's
+// A plain model of SPEC.md's rules, for small generated setups. Each setup is written out as text
+// for the program to read, so the parsers are covered too. The model calls none of the program's
 // code.
-import ./fixes
+import ./fleet { Fleet }
 import ./samples
-import ./setup { EntryId }
-import ./visibility
 
-// There are three settings, which each hold 0 to 4. s0 and s1 are numbers, and s2 has choices.
-type Value = Int where 0 <= it <= 4
-type Which = Int where 0 <= it <= 2
+pub const setting_count = 4
+pub const entry_count = 5
+pub const model_count = 3
+
+// s0, s1 and s2 are numbers, and s3 has choices.
+const with_choices = 3
+
+// Ranges lie within -3..5. A condition may name a number outside its setting's range.
+type Low = Int where -3 <= it <= 1
+type Step = Int where 0 <= it <= 4
+type Constant = Int where -4 <= it <= 6
+type Which = Int where 0 <= it < setting_count
+type Numeric = Int where 0 <= it < with_choices
 type Sign = Int where 0 <= it <= 5
-type Saved = [Value?; 3]
 
 const signs: List<Text> = ["==", "!=", "<", "<=", ">", ">="]
 
-type Formula =
-  | with_value(Which, Sign, Value)
-  | numbers(Sign)
+pub type Formula =
+  | with_value(Which, Sign, Constant)
+  | numbers(Numeric, Sign, Numeric)
+  | fixed(Bool)
   | opposite(Formula)
   | both(Formula, Formula)
   | either(Formula, Formula)
 
-// Each level is a menu inside the one before.
-type Level { hide: Formula?, also_hide: Formula?, gray: Formula? }
+// A setting holds `5 - fewer` values. If it's an option, its entry is the one with its number.
+data Variable { source: Source, low: Low, fewer: Step }
+type Source = option | variable | fact
 
-// Choices can only be equal or not.
-fn sign_for(which: Which, sign: Sign) -> Int {
-  if which == 2 { sign % 2 } else { sign }
+// An entry is inside the one before it, unless it `climbs` back out of some menus.
+data Item { climbs: Step, hide: Formula?, gray: Formula?, also_hide: Formula?, also_gray: Formula? }
+
+// Each saved value is given by how far it is from its setting's lowest.
+pub data World {
+  variables: [Variable; setting_count],
+  items: [Item; entry_count],
+  steps: [[Step?; setting_count]; model_count],
 }
 
-fn Formula.written(self) -> Text {
-  match self {
-    :with_value(which, sign, value) => "s{which} {signs[sign_for(which, sign)]} {value}"
-    :numbers(sign) => "s0 {signs[sign]} s1"
-    :opposite(inner) => "not {inner.written()}"
-    :both(a, b) => "({a.written()} and {b.written()})"
-    :either(a, b) => "({a.written()} or {b.written()})"
+pub type Saved = [Int?; setting_count]
+pub data PlainRule { owner: Int, effect: Text, formula: Formula, line: Int }
+pub data PlainFix { which: Int, value: Int, outcome: Text }
+
+// The shape of the menus
+
+fn World.depth(self, entry: Int) -> Int {
+  if entry == 0 { 0 } else { max(@depth(entry - 1) + 1 - @items[entry].climbs, 0) }
+}
+
+pub fn World.is_menu(self, entry: Int) -> Bool {
+  entry + 1 < entry_count and @depth(entry + 1) > @depth(entry)
+}
+
+// Returns the menus around an entry, from the outermost, and then the entry.
+pub fn World.trail(self, entry: Int) -> List<Int> {
+  numbers(0, entry).filter(outer => numbers(outer + 1, entry).all(at => @depth(at) > @depth(outer)))
+}
+
+pub fn numbers(first: Int, last: Int) -> List<Int> {
+  List.filled_by(max(last - first + 1, 0), at => first + at)
+}
+
+pub fn World.is_option(self, which: Int) -> Bool {
+  which < setting_count and @variables[which].source == :option and not @is_menu(which)
+}
+
+// Returns all the rules. Each entry is on a line of its own, with its rules below it.
+fn World.rules(self) -> List<PlainRule> {
+  var rules = List<PlainRule>()
+  for owner, item in @items {
+    for at, slot in [item.hide, item.gray, item.also_hide, item.also_gray] {
+      formula = slot else continue
+      effect = if at % 2 == 0 { "hide" } else { "gray" }
+      rules.push(PlainRule { owner, effect, formula, line: owner + rules.size + 2 })
+    }
   }
+
+  rules
 }
+
+pub fn World.rules_around(self, entry: Int) -> List<PlainRule> {
+  @rules().filter(rule => @trail(entry).has(rule.owner))
+}
+
+// Values
+
+fn World.allowed(self, which: Int) -> List<Int> {
+  low = if which == with_choices { 0 } else { @variables[which].low }
+  numbers(low, low + 4 - @variables[which].fewer)
+}
+
+fn World.value_at(self, which: Int, step: Int) -> Int {
+  allowed = @allowed(which)
+  allowed[step.floor_mod(allowed.size)]
+}
+
+pub fn World.saved(self, model: Int) -> Saved {
+  var saved: Saved = [none; setting_count]
+  for which, slot in @steps[model] {
+    if slot is some(step) { saved[which] = @value_at(which, step) }
+  }
+
+  saved
+}
+
+pub fn value_text(which: Int, value: Int?) -> Text {
+  known = value else return "?"
+  if which == with_choices { "c{known}" } else { "{known}" }
+}
+
+// Choices can only be equal or not, and only to one of themselves.
+fn World.sign_and_value(self, which: Int, sign: Sign, constant: Constant) -> (Int, Int) {
+  if which == with_choices { (sign % 2, @value_at(which, constant)) } else { (sign, constant) }
+}
+
+// The rules
 
 // Truth is a number here: 0 is false, 1 is unknown and 2 is true.
-fn compared(left: Value?, sign: Int, right: Value?) -> Int {
+fn compared(left: Int?, sign: Int, right: Int?) -> Int {
   (some(a), some(b)) = (left, right) else return 1
   answers = [a == b, a != b, a < b, a <= b, a > b, a >= b]
   if answers[sign] { 2 } else { 0 }
 }
 
-fn Formula.score(self, saved: Saved) -> Int {
-  match self {
-    :with_value(which, sign, value) => compared(saved[which], sign_for(which, sign), value)
-    :numbers(sign) => compared(saved[0], sign, saved[1])
-    :opposite(inner) => 2 - inner.score(saved)
-    :both(a, b) => min(a.score(saved), b.score(saved))
-    :either(a, b) => max(a.score(saved), b.score(saved))
+pub fn World.score(self, formula: Formula, saved: Saved) -> Int {
+  match formula {
+    :with_value(which, raw_sign, constant) => {
+      (sign, value) = @sign_and_value(which, raw_sign, constant)
+      compared(saved[which], sign, value)
+    }
+    :numbers(left, sign, right) => compared(saved[left], sign, saved[right])
+    :fixed(holds) => if holds { 2 } else { 0 }
+    :opposite(inner) => 2 - @score(inner, saved)
+    :both(a, b) => min(@score(a, saved), @score(b, saved))
+    :either(a, b) => max(@score(a, saved), @score(b, saved))
   }
 }
 
-fn score(formula: Formula?, saved: Saved) -> Int { formula?.score(saved) else 0 }
-fn Level.hiding(self, saved: Saved) -> Int { max(score(@hide, saved), score(@also_hide, saved)) }
+// Returns the position in `visibility_names` that this rule would give an entry by itself.
+fn World.severity(self, rule: PlainRule, saved: Saved) -> Int {
+  score = @score(rule.formula, saved)
+  if score > 0 and rule.effect == "hide" { score + 2 } else { score }
+}
 
-fn expected_visibility(levels: [Level], saved: Saved) -> Str {
-  hiding = levels.map(level => level.hiding(saved)).max() else 0
-  graying = levels.map(level => score(level.gray, saved)).max() else 0
-  names = ["shown", "maybe_grayed", "grayed", "maybe_hidden", "hidden"]
-  names[if hiding > 0 { 2 + hiding } else { graying }]
+const visibility_names: List<Text> = ["shown", "maybe_grayed", "grayed", "maybe_hidden", "hidden"]
+
+pub fn World.visibility(self, entry: Int, saved: Saved) -> Text {
+  visibility_names[@rules_around(entry).map(rule => @severity(rule, saved)).max() else 0]
+}
+
+// A rule is to blame if it would give the entry its visibility all by itself.
+pub fn World.blamed(self, entry: Int, saved: Saved) -> List<PlainRule> {
+  visibility = @visibility(entry, saved)
+  @rules_around(entry).filter(rule => visibility_names[@severity(rule, saved)] == visibility)
 }
 
 // Tries every value of every setting.
-fn expected_fixes(levels: [Level], saved: Saved) -> List<Text> {
-  before = expected_visibility(levels, saved)
-  var all = List<Text>()
-  for which in 0..3 {
-    var cures = List<(Int, Text)>()
-    for value in 0..=4 {
+pub fn World.fixes(self, entry: Int, saved: Saved) -> List<PlainFix> {
+  before = @visibility(entry, saved)
+  var all = List<PlainFix>()
+  for which, variable in @variables {
+    if variable.source == :fact { continue }
+
+    var cures = List<PlainFix>()
+    for value in @allowed(which) {
       var trial = saved
       trial[which] = value
-      after = expected_visibility(levels, trial)
-      is_revealed = before.contains("hidden") and not after.contains("hidden")
-      if is_revealed or (before != "shown" and after == "shown") {
-        cures.push(((value - (saved[which] else 0)).abs(), "s{which}={value} {after}"))
+      outcome = @visibility(entry, trial)
+      is_revealed = before.contains("hidden") and not outcome.contains("hidden")
+      if is_revealed or (before != "shown" and outcome == "shown") {
+        cures.push(PlainFix { which, value, outcome })
       }
     }
 
-    if which < 2 { cures = copy cures.sorted().first_items(1) }
-    for (_, cure) in cures { all.push(cure) }
+    if which != with_choices {
+      if saved[which] is some(now) { cures.sort_by(cure => (cure.value - now).abs()) }
+      cures.truncate(1)
+    }
+
+    all.append(cures)
   }
 
-  all.sorted()
+  all
 }
 
-fn description_of(levels: [Level]) -> Text {
-  var text = "variable s0 \"S\": 0..4\nvariable s1 \"S\": 0..4\nvariable s2 \"S\": 0, 1, 2, 3, 4\n"
-  for depth, level in levels {
-    indent = " ".repeat(depth)
-    text.add("{indent}menu \"M\"\n")
-    if level.hide is some(formula) { text.add("{indent} hide if {formula.written()}\n") }
-    if level.gray is some(formula) { text.add("{indent} gray if {formula.written()}\n") }
-    if level.also_hide is some(formula) { text.add("{indent} hide if {formula.written()}\n") }
+// The files
+
+// Has only the parentheses that it needs. `binding` is 1 inside an `and`, and 2 after a `not`.
+pub fn World.written(self, formula: Formula, binding: Int = 0) -> Text {
+  match formula {
+    :with_value(which, raw_sign, constant) => {
+      (sign, value) = @sign_and_value(which, raw_sign, constant)
+      "s{which} {signs[sign]} {value_text(which, value)}"
+    }
+    :numbers(left, sign, right) => "s{left}{signs[sign]}s{right}"
+    :fixed(holds) => "{holds}"
+    :opposite(inner) => "not {@written(inner, 2)}"
+    :both(a, b) => bracketed("{@written(a, 1)} and {@written(b, 1)}", binding > 1)
+    :either(a, b) => bracketed("{@written(a)} or {@written(b)}", binding > 0)
+  }
+}
+
+fn bracketed(text: Str, is_needed: Bool) -> Text {
+  if is_needed { "({text})" } else { text }
+}
+
+fn World.declaration(self, which: Int) -> Text {
+  allowed = @allowed(which)
+  if which == with_choices {
+    return allowed.map(value => value_text(which, value)).join(", ")
+  }
+
+  "{allowed[0]}..{allowed[allowed.size - 1]}"
+}
+
+// Entry n is titled En. Facts and variables come last, below the conditions that read them.
+pub fn World.description(self) -> Text {
+  var text = ""
+  for entry in 0..entry_count {
+    indent = " ".repeat(@depth(entry))
+    if @is_option(entry) {
+      text.add("{indent}option s{entry} \"E{entry}\": {@declaration(entry)}\n")
+    } else {
+      text.add("{indent}{if @is_menu(entry) { "menu" } else { "action" }} \"E{entry}\"\n")
+    }
+
+    for rule in @rules() {
+      if rule.owner == entry {
+        text.add("{indent} {rule.effect} if {@written(rule.formula)}\n")
+      }
+    }
+  }
+
+  for which, variable in @variables {
+    if @is_option(which) { continue }
+    keyword = if variable.source == :fact { "fact" } else { "variable" }
+    text.add("{keyword} s{which} \"S{which}\": {@declaration(which)}\n")
   }
 
   text
 }
 
-test "visibility, blame and fixes agree with the model" (levels: [Level; 3], saved: Saved) {
-  var saved_text = ""
-  for which, slot in saved {
-    if slot is some(value) { saved_text.add("s{which} = {value}\n") }
+pub fn World.saved_text(self, model: Int) -> Text {
+  var text = ""
+  for which, value in @saved(model) {
+    if value is not none { text.add("s{which} = {value_text(which, value)}\n") }
   }
 
-  fleet = samples.fleet_of(description_of(levels), [("x", saved_text)])
-  model = fleet.models[0]
-  for depth in 0..3 {
-    id = EntryId(depth)
-    expected = expected_visibility(levels[..depth + 1], saved)
-    expect model.visibility(id).name == expected
+  text
+}
 
-    offered = fixes.find(fleet.setup, id, model.values)
-    expect offered.map(fix => "s{Int(fix.setting)}={fix.value} {fix.outcome}").sorted()
-      == expected_fixes(levels[..depth + 1], saved)
-
-    if expected != "hidden" { continue }
-    blamed = visibility.causes(fleet.setup, id, model.values).map(cause => Int(cause.owner))
-    for outer in 0..3 {
-      expect blamed.has(outer) == (outer <= depth and levels[outer].hiding(saved) == 2)
-    }
-  }
+// Has the program read the files. The models are named m0, m1 and m2.
+pub fn World.loaded(self) -> Fleet {
+  samples.fleet_of(@description(), [
+    ("m0", @saved_text(0)),
+    ("m1", @saved_text(1)),
+    ("m2", @saved_text(2)),
+  ])
 }

@@ -1,4 +1,5 @@
 import ./condition { Comparison }
+import ./plain_model { World, entry_count }
 import ./setup { Entry, SettingId }
 
 const outer_menu = EntryId(0)
@@ -66,3 +67,15 @@ test "an entry is shown because all of the rules are false" {
 }
 
 expect nested().trail(action) == [outer_menu, inner_menu, action]
+
+test "visibility and blame agree with the plain model" (world: World) {
+  fleet = world.loaded()
+  for at, model in fleet.models {
+    for entry in 0..entry_count {
+      id = EntryId(entry)
+      expect model.visibility(id).name == world.visibility(entry, world.saved(at))
+      expect causes(fleet.setup, id, model.values).map(cause => (Int(cause.owner), cause.rule.line))
+        == world.blamed(entry, world.saved(at)).map(rule => (rule.owner, rule.line))
+    }
+  }
+}

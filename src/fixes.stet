@@ -1,7 +1,7 @@
 // Finds the changes to a single setting that would reveal or enable an entry.
 import ./condition { Operand, Values, fills_in }
 import ./setup { EntryId, SettingId, Setup }
-import ./visibility { Visibility, is_free_of, verdict_stands }
+import ./visibility { Visibility, is_free_of, verdict, verdict_stands }
 
 // `outcome` is the entry's visibility after the change.
 pub data Fix { setting: SettingId, value: Int, outcome: Visibility }
@@ -24,15 +24,27 @@ table is_cure(before: Visibility, after: Visibility) -> Bool {
 }
 
 // The change can be made, and it leaves nothing that hides the entry or might. If the entry wasn't
-// hidden, it leaves nothing that grays it out either.
-pub spec fn works(setup: Setup, id: EntryId, values: Values, fix: Fix) -> Bool {
-  after = changed(values, fix.setting, fix.value)
-  setup.settings.get(Int(fix.setting)) is some(setting)
-    and setting.source != :fact
-    and setting.domain.allows(fix.value)
+// hidden, something did gray it out or might have, and the change leaves nothing like that either.
+pub spec fn cures(
+  setup: Setup,
+  id: EntryId,
+  values: Values,
+  setting: SettingId,
+  value: Int,
+) -> Bool {
+  after = changed(values, setting, value)
+  setup.settings.get(Int(setting)) is some(described)
+    and described.source != :fact
+    and described.domain.allows(value)
     and is_free_of(setup, id, :hide, after)
-    and (fix.outcome == :shown) == is_free_of(setup, id, :gray, after)
-    and (fix.outcome == :shown or not is_free_of(setup, id, :hide, values))
+    and (not is_free_of(setup, id, :hide, values)
+      or (not is_free_of(setup, id, :gray, values) and is_free_of(setup, id, :gray, after)))
+}
+
+// The fix cures the entry, and says truly what becomes of it.
+pub spec fn works(setup: Setup, id: EntryId, values: Values, fix: Fix) -> Bool {
+  cures(setup, id, values, fix.setting, fix.value)
+    and fix.outcome == verdict(setup, id, changed(values, fix.setting, fix.value))
 }
 
 // Returns each choice that works, and for a number, the nearest value that does.

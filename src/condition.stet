@@ -181,7 +181,36 @@ pub fn Condition.deciding(self, values: Values) -> List<Comparison> {
   }
 }
 
+pub spec fn is_in(condition: Condition, comparison: Comparison) -> Bool {
+  match condition {
+    :compare(own) => own == comparison
+    :negation(inner) => is_in(inner, comparison)
+    :all_of(parts) | :any_of(parts) => any part in parts { is_in(part, comparison) }
+  }
+}
+
+// A condition's answer depends on nothing but its comparisons' answers.
+pub proof fn same_parts_same_answer(condition: Condition, a: Values, b: Values) {
+  require every comparison: Comparison {
+    if is_in(condition, comparison) { comparison.truth(a) == comparison.truth(b) }
+  }
+
+  claim meaning(condition, a) == meaning(condition, b)
+
+  match condition {
+    :compare(own) => { prove is_in(condition, own) }
+    :negation(inner) => same_parts_same_answer(inner, a, b)
+    :all_of(parts) | :any_of(parts) => {
+      prove every part in parts { meaning(part, a) == meaning(part, b) } by {
+        same_parts_same_answer(part, a, b)
+      }
+    }
+  }
+}
+
 pub fn Condition.comparisons(self) -> List<Comparison> {
+  claim every comparison: Comparison { result.has(comparison) == is_in(self, comparison) }
+
   match self {
     :compare(comparison) => [comparison]
     :negation(inner) => inner.comparisons()

@@ -1,11 +1,13 @@
 // Reads one model's saved settings, which are lines such as `fast_boot = on`.
 import ./condition { Values }
 import ./condition_parser { word_bytes }
-import ./setup { Setup, ids_by_name }
+import ./setup { Setup, are_allowed, ids_by_name }
 import ./source_lines
 
 // A name that isn't in the description is refused, since a typo would pass for a missing value.
 pub fn parse(text: Str, setup: Setup) -> Values {
+  claim if succeeds { are_allowed(setup, result) }
+
   ids = ids_by_name(setup.settings)
   var values = Values()
   source_lines.for_each(text, (_, edit input) => {

@@ -1,5 +1,5 @@
 // What a description of the setup menus holds. It's the same for every model.
-import ./condition { Condition }
+import ./condition { Condition, Values }
 
 pub type SettingId = index of Setup.settings
 pub type EntryId = index of Setup.entries
@@ -48,6 +48,13 @@ pub fn Domain.allows(self, value: Int) -> Bool {
   match self {
     :choices(names) => 0 <= value < names.size
     :range(low, high) => low <= value <= high
+  }
+}
+
+// Each saved value is one that its setting allows.
+pub spec fn are_allowed(setup: Setup, values: Values) -> Bool {
+  every id, value in values {
+    setup.settings.get(Int(id)) is some(setting) and setting.domain.allows(value)
   }
 }
 

@@ -1,5 +1,8 @@
 // Whether a model shows an entry, and which rules are responsible.
-import ./condition { Truth, Values, any_true, fills_in, meaning, settled_answer_stands }
+import ./condition {
+  Comparison, Truth, Values, any_true, fills_in, is_in, meaning, same_parts_same_answer,
+  settled_answer_stands,
+}
 import ./setup { Effect, EntryId, Rule, Setup }
 
 pub table Visibility | label: Str      | predicate: Str {
@@ -231,5 +234,38 @@ pub proof fn verdict_stands(
     }
 
     if entry.menu is some(menu) { verdict_stands(setup, menu, effect, values, fuller) }
+  }
+}
+
+// The comparison is in a rule of the entry, or of a menu around it.
+pub spec fn depends_on(setup: Setup, id: EntryId, comparison: Comparison) -> Bool {
+  any cause: Cause {
+    is_on_trail(setup, id, cause) and is_in(cause.rule.condition, comparison)
+  }
+}
+
+// An entry's visibility depends on nothing but those comparisons' answers.
+pub proof fn same_parts_same_verdict(setup: Setup, id: EntryId, a: Values, b: Values) {
+  require every comparison: Comparison {
+    if depends_on(setup, id, comparison) { comparison.truth(a) == comparison.truth(b) }
+  }
+
+  claim every effect: Effect {
+    every truth: Truth {
+      has_rule(setup, id, effect, a, truth) == has_rule(setup, id, effect, b, truth)
+    }
+  }
+
+  decreases Int(id)
+
+  if setup.entries.get(Int(id)) is some(entry) {
+    prove every rule in entry.rules {
+      meaning(rule.condition, a) == meaning(rule.condition, b)
+    } by {
+      prove is_on_trail(setup, id, Cause { owner: id, rule })
+      same_parts_same_answer(rule.condition, a, b)
+    }
+
+    if entry.menu is some(menu) { same_parts_same_verdict(setup, menu, a, b) }
   }
 }

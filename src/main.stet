@@ -8,8 +8,9 @@ import system
 import terminal
 import extra/term_ui as ui
 import ./app { App }
+import ./condition { Values }
 import ./description
-import ./fleet { Fleet, Model }
+import ./fleet { Fleet }
 import ./saved_settings
 import ./source_lines { Mistake }
 import ./view
@@ -46,13 +47,13 @@ fn file_stem(file: cli.File) -> Text {
 fn load(options: Options) -> Fleet {
   setup = read_file(options.menus, text => description.parse(text))
   stems = options.models.map(file => file_stem(file))
-  var models = List<Model>()
+  var saved = List<(Text, Values)>()
   for at, file in options.models {
     name: Str = if stems.count(stem => stem == stems[at]) == 1 { stems[at] } else { file.text() }
-    models.push(Model.new(name, read_file(file, text => saved_settings.parse(text, setup)), setup))
+    saved.push((name, read_file(file, text => saved_settings.parse(text, setup))))
   }
 
-  Fleet { setup, models }
+  Fleet.new(setup, saved)
 }
 
 // Takes over the terminal, runs the view until it ends, and then puts the terminal back.

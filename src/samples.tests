@@ -1,6 +1,6 @@
 // The files in examples/, for other tests to use.
 import ./description
-import ./fleet { Fleet, Model }
+import ./fleet { Fleet }
 import ./saved_settings
 import ./setup { EntryId }
 
@@ -11,8 +11,7 @@ pub const prototype: Str = embed "../examples/prototype.txt"
 
 pub fn fleet_of(menus_text: Str, saved: [(Str, Str)]) -> Fleet {
   setup = description.parse(menus_text)
-  models = saved.map(((name, text)) => Model.new(name, saved_settings.parse(text, setup), setup))
-  Fleet { setup, models }
+  Fleet.new(setup, saved.map(((name, text)) => (copy name, saved_settings.parse(text, setup))))
 }
 
 pub fn laptops() -> Fleet {

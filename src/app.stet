@@ -122,6 +122,8 @@ fn App.list_links(self, fleet: Fleet) -> List<Link> {
 }
 
 fn entry_links(setup: Setup, id: EntryId, model: Model) -> List<Link> {
+  proved require model.is_for(setup)
+
   settings =
     explanation.responsible_settings(setup, id, model).map(setting => Link.setting(setting))
   menus = explanation.responsible_menus(setup, id, model).map(menu => Link.entry(menu))

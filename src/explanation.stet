@@ -4,6 +4,7 @@ part proofs/explanation
 import ./condition { Comparison, Values, come_out_alike, has_a_say }
 import ./fixes { Fix }
 import ./fleet { Model }
+import ./proofs/phrases { join_contains, longer_text_contains }
 import ./setup { EntryId, SettingId, Setup }
 import ./visibility { Cause, Visibility, is_hidden, is_to_blame, verdict }
 

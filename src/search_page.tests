@@ -1,3 +1,4 @@
+import ./samples
 import ./screen { after, down, escape }
 
 test "hidden options are found, and marked" {
@@ -26,4 +27,96 @@ test "a menu that's found is explained, and a fact opens its page" {
 test "letters that are keys elsewhere are typed into the query" {
   shown = after("/qmhe/\r")
   expect shown.shows("qmhe/") and shown.shows("0 matches") and not shown.session.has_quit()
+}
+
+// A plain model of the search. No spelling is part of another word, so the model compares words
+// and never looks at text. Only the first three can be in a name.
+table Word | written: Str | capitals: Str | piece: Str {
+  boot     | "Boot"       | "BOOT"        | "oo"
+  usb      | "USB"        | "USB"         | "us"
+  delay    | "delay"      | "DELAY"       | "lay"
+  screen   | "Écran"      | "ÉCRAN"       | "éc"
+  size     | "Größe"      | "GRÖSSE"      | "öß"
+}
+
+type Spelling = written | capitals | piece
+type Query = List<(Word, Spelling)> where it.size <= 3
+type NameWord = Int where 0 <= it <= 2
+
+table Guard | rule: Str {
+  plain     | "hide if false"
+  hidden    | "hide if true"
+  unknown   | "hide if x == 0"
+  grayed    | "gray if true"
+}
+
+// It's in the latest menu if `is_inside`, or else at the top level.
+data Line { is_inside: Bool, title: [Word; 2], help: Word?, sort: Sort, guard: Guard }
+type Sort = option(NameWord) | menu | action
+
+fn Line.own_words(self) -> List<Word> {
+  if @sort is :option(name) { [@title[0], @title[1], Word.all[name]] } else { copy @title[..] }
+}
+
+// Returns the positions of the menus around a line.
+fn menus_around(lines: [Line], at: Size) -> List<Size> {
+  if at == 0 or not lines[at].is_inside { return [] }
+  menus_around(lines, at - 1) + if lines[at - 1].sort == :menu { [at - 1] } else { [] }
+}
+
+// Line n's title starts with Tn.
+fn description_of(lines: [Line], fact_title: Word) -> Text {
+  var text = "fact x \"T9 {fact_title.written}\": 0..1\n"
+  for at, line in lines {
+    indent = " ".repeat(menus_around(lines, at).size)
+    title = "\"T{at} {line.title[0].written} {line.title[1].written}\""
+    text.add(match line.sort {
+      :option(name) => "{indent}option n{at}_{Word.all[name].written} {title}: 0..1\n"
+      :menu => "{indent}menu {title}\n"
+      :action => "{indent}action {title}\n"
+    })
+
+    text.add("{indent} {line.guard.rule}\n")
+    if line.help is some(word) { text.add("{indent} help \"{word.written}\"\n") }
+  }
+
+  text
+}
+
+fn expected_matches(lines: [Line], fact_title: Word, wanted: [Word]) -> List<Text> {
+  var direct = List<Text>(), indirect = List<Text>()
+  for at, line in lines {
+    var words = line.own_words()
+    is_direct = wanted.all(word => words.has(word))
+    if line.help is some(word) { words.push(word) }
+    for menu in menus_around(lines, at) { words.extend(lines[menu].title) }
+
+    if is_direct {
+      direct.push("T{at}")
+    } else if wanted.all(word => words.has(word)) {
+      indirect.push("T{at}")
+    }
+  }
+
+  if wanted.all(word => word == fact_title) { indirect.push("T9") }
+  direct + indirect
+}
+
+test "a search lists just what has every word, hidden or not, best first" (
+  lines: [Line; 6],
+  fact_title: Word,
+  query: Query,
+) {
+  typed = query.map(((word, spelling)) => match spelling {
+    :written => copy word.written
+    :capitals => copy word.capitals
+    :piece => copy word.piece
+  })
+
+  var shown = screen.start(samples.fleet_of(description_of(lines, fact_title), [("x", "")]))
+  shown.press("/{typed.join(" ")}")
+  expect shown.lines()
+      .filter(line => line.starts_with("T") and line[1].is_digit())
+      .map(line => copy line[..2])
+    == expected_matches(lines, fact_title, query.map(((word, _)) => word))
 }

@@ -1,31 +1,5 @@
-// Why a sentence has every phrase that its pieces have, and why the responsible settings are
-// enough.
+// Why the responsible settings are enough to keep an entry hidden.
 part of explanation
-
-proof fn longer_text_contains(before: [u8], text: [u8], after: [u8], phrase: [u8]) {
-  require text.contains(phrase)
-  claim (before + text + after).contains(phrase)
-
-  prove every at in 0..=text.size {
-    if appears_at(text, phrase, at) { appears_at(before + text + after, phrase, before.size + at) }
-  }
-}
-
-proof fn join_contains(pieces: [[u8]], separator: [u8], phrase: [u8]) {
-  require any piece in pieces { piece.contains(phrase) }
-  claim pieces.join(separator).contains(phrase)
-  decreases pieces.size
-
-  if pieces.size == 1 { return }
-
-  (rest, last) = (pieces[..pieces.size - 1], pieces[pieces.size - 1])
-  if last.contains(phrase) {
-    longer_text_contains(rest.join(separator) + separator, last, [], phrase)
-  } else {
-    join_contains(rest, separator, phrase)
-    longer_text_contains([], rest.join(separator), separator + last, phrase)
-  }
-}
 
 proof fn same_settings_same_answers(parts: [Comparison], values: Values, settings: [SettingId]) {
   require every part in parts {

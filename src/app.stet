@@ -1,10 +1,11 @@
 // Where the user is, and how she moves about. This module knows nothing about the screen.
-import ./explanation
+import ./condition { Values }
+import ./explanation { is_responsible_menu, is_responsible_setting }
 import ./fixes { Fix }
-import ./fleet { Fleet, Model, ModelId }
+import ./fleet { Fleet, Model, ModelId, differs }
 import ./search
 import ./setup { EntryId, SettingId, Setup }
-import ./visibility
+import ./visibility { verdict }
 
 pub type Page =
   | menu(EntryId?)  // none is the top level
@@ -29,7 +30,52 @@ pub type App {
   history: List<Visit> = [],
 }
 
+// Says which rows a page has. The pages of a setting and of a comparison are only tested.
+pub spec fn are_rows_of(
+  links: [Link],
+  fleet: Fleet,
+  page: Page,
+  model: ModelId,
+  shows_hidden: Bool,
+) -> Bool {
+  setup = fleet.setup
+  chosen = fleet.models.get(Int(model)) else return false
+  match page {
+    :menu(menu) => every id: EntryId {
+      links.has(:entry(id))
+        == (setup.entries.get(Int(id)) is some(entry)
+          and entry.menu == menu
+          and (shows_hidden or verdict(setup, id, chosen.values) != :hidden))
+    }
+    :entry(id) => are_causes_and_fixes(links, setup, id, chosen.values)
+    :search(query) => every id: EntryId {
+      links.has(:entry(id)) == search.entries(setup, query).has(id)
+    }
+    :differences => every id: EntryId {
+      links.has(:entry(id)) == (Int(id) < setup.entries.size and differs(fleet, id))
+    }
+    :setting(_) | :comparison(_) => true
+  }
+}
+
+spec fn are_causes_and_fixes(links: [Link], setup: Setup, id: EntryId, values: Values) -> Bool {
+  every link: Link {
+    links.has(link) == match link {
+      :setting(setting) => is_responsible_setting(setup, id, values, setting)
+      :entry(menu) => is_responsible_menu(setup, id, values, menu)
+      :fix(fix) => fixes.find(setup, id, values).has(fix)
+    }
+  }
+}
+
+// The rows aren't left over from another page or model.
+pub spec fn App.is_current(self, fleet: Fleet) -> Bool {
+  are_rows_of(@links, fleet, @page, @model, @shows_hidden)
+}
+
 pub fn App.new(fleet: Fleet) -> App {
+  claim result.is_current(fleet)
+
   var app = App {}
   app.refresh(fleet, none)
   app
@@ -41,33 +87,45 @@ pub fn App.can_go_back(self) -> Bool { not @history.is_empty() }
 
 // Moves `step` models along, going around at the ends.
 pub fn App.switch_model(edit self, fleet: Fleet, step: Int) {
+  claim @is_current(fleet)
+
   @model = ModelId((Int(@model) + step).floor_mod(fleet.models.size))
   @refresh(fleet, @selected_link())
 }
 
 pub fn App.toggle_hidden(edit self, fleet: Fleet) {
+  claim @is_current(fleet)
+
   @shows_hidden = not @shows_hidden
   @refresh(fleet, @selected_link())
 }
 
 pub fn App.visit(edit self, fleet: Fleet, page: Page) {
+  claim @is_current(fleet)
+
   @history.push(Visit { page: @page, selected: @selected, link: @selected_link() })
   (@page, @selected) = (page, 0)
   @refresh(fleet, none)
 }
 
 pub fn App.search_for(edit self, fleet: Fleet, query: Str) {
+  claim @is_current(fleet)
+
   (@page, @selected) = (:search(query), 0)
   @refresh(fleet, none)
 }
 
 pub fn App.go_back(edit self, fleet: Fleet) {
+  claim if (old self).is_current(fleet) { @is_current(fleet) }
+
   visit = @history.pop() else return
   (@page, @selected) = (visit.page, visit.selected)
   @refresh(fleet, visit.link)
 }
 
 pub fn App.open_selected(edit self, fleet: Fleet) {
+  claim if (old self).is_current(fleet) { @is_current(fleet) }
+
   link = @selected_link() else return
   match link {
     :entry(id) if @page is :menu(_) and fleet.setup.entries[id].kind is :menu =>
@@ -94,6 +152,8 @@ pub fn App.subject(self, fleet: Fleet) -> EntryId? {
 
 // Goes to the menu that an entry is in, and selects it there, even if it's hidden.
 pub fn App.locate(edit self, fleet: Fleet, id: EntryId) {
+  claim @is_current(fleet)
+
   if fleet.models[@model].visibility(id) == :hidden { @shows_hidden = true }
   @visit(fleet, :menu(fleet.setup.entries[id].menu))
   @refresh(fleet, :entry(id))
@@ -101,11 +161,15 @@ pub fn App.locate(edit self, fleet: Fleet, id: EntryId) {
 
 // Lists the page's links again, and selects `wanted` if it's among them.
 fn App.refresh(edit self, fleet: Fleet, wanted: Link?) {
+  claim @is_current(fleet)
+
   @links = @list_links(fleet)
   @selected = @links.find_where(link => link == wanted) else min(@selected, max(@links.size - 1, 0))
 }
 
 fn App.list_links(self, fleet: Fleet) -> List<Link> {
+  claim are_rows_of(result, fleet, @page, @model, @shows_hidden)
+
   model = fleet.models[@model]
   match @page {
     :menu(menu) => fleet.setup.entries_in(menu)
@@ -123,6 +187,7 @@ fn App.list_links(self, fleet: Fleet) -> List<Link> {
 
 fn entry_links(setup: Setup, id: EntryId, model: Model) -> List<Link> {
   proved require model.is_for(setup)
+  claim are_causes_and_fixes(result, setup, id, model.values)
 
   settings =
     explanation.responsible_settings(setup, id, model).map(setting => Link.setting(setting))

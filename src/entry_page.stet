@@ -105,10 +105,40 @@ table truth_word(truth: Truth) -> Str {
   :unknown => "unknown"
 }
 
+spec fn spelled(runs: [Run]) -> [u8] { runs.flat_map(run => run.text.bytes) }
+
 // Returns a rule as it's written, with its deciding parts in this style.
 fn marked_rule(rule: Rule, values: Values, style: Style) -> List<Run> {
+  claim spelled(result) == "{rule.effect.name} if {rule.text}"
+
+  // After the keyword, plain text and deciding parts take turns, each part in its own place.
+  spec deciding = rule.condition.deciding(values)
+  claim result.size == 2 * deciding.size + 2
+  claim every at, run in result {
+    run.style == if at > 0 and at % 2 == 0 { style } else { Style {} }
+  }
+
+  claim every k, part in deciding {
+    result[2 * k + 2].text == rule.text.bytes[part.start..part.end]
+      and spelled(result[..2 * k + 2]) == "{rule.effect.name} if " + rule.text.bytes[..part.start]
+  }
+
   var runs: List<Run> = [Run { text: "{rule.effect.name} if " }], done = 0
-  for part in rule.condition.deciding(values) {
+  parts = rule.condition.deciding(values)
+  for at, part in parts {
+    invariant 0 <= done <= rule.text.size
+    invariant spelled(runs) == "{rule.effect.name} if " + rule.text.bytes[..done]
+    invariant runs.size == 2 * at + 1
+    invariant every k, run in runs {
+      run.style == if k > 0 and k % 2 == 0 { style } else { Style {} }
+    }
+
+    invariant every k, marked in parts[..at] {
+      marked.start <= marked.end <= rule.text.size
+        and runs[2 * k + 2].text == rule.text.bytes[marked.start..marked.end]
+        and spelled(runs[..2 * k + 2]) == "{rule.effect.name} if " + rule.text.bytes[..marked.start]
+    }
+
     runs.push(Run { text: rule.text[done..part.start] })
     runs.push(Run { text: rule.text[part.start..part.end], style })
     done = part.end

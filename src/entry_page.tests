@@ -1,3 +1,4 @@
+import ./plain_model { PlainRule, Saved, World, entry_count, model_count, value_text }
 import ./samples
 import ./screen { Screen, after, down, escape }
 
@@ -100,5 +101,139 @@ test "scrolling skips no line on a short screen" {
     "line 25", "hide if lan", "with lan", "line 30", "hide if boot_mode", "with boot_mode",
   ] {
     expect seen.contains(line)
+  }
+}
+
+test "a highlight survives wrapping, at any width" {
+  var narrow = screen.start(samples.laptops(), (each(24..80), 60))
+  narrow.press("\t/usb\r")
+  lines = narrow.marked_lines()
+  rule = lines[..lines.find_where(line => line.starts_with("with")) else panic("no values")]
+  expect rule.join("")
+    .replace(" ", "")
+    .replace("»«", "")
+    .ends_with("hideif«fast_boot==on»and(«boot_delay<3»oradmin_password==set)")
+}
+
+// The rest of this file compares the page with the plain model.
+type EntryNumber = Int where 0 <= it < entry_count
+
+table predicate(visibility: Str) -> Str {
+  "hidden"       => "is hidden"
+  "maybe_hidden" => "may be hidden"
+  "grayed"       => "is grayed out"
+  "maybe_grayed" => "may be grayed out"
+  else           => "is shown"
+}
+
+// Opens an entry on a screen that's large enough for nothing to wrap or scroll.
+fn page_of(world: World, entry: Int) -> Screen {
+  longest = world.description().lines().map(line => line.size).max() else 0
+  var shown = screen.start(world.loaded(), (max(longest + 10, 300), 100))
+  shown.press("/E{entry}\r")
+  shown
+}
+
+fn responsible_menus(world: World, entry: Int, saved: Saved) -> List<Int> {
+  if world.visibility(entry, saved) == "shown" { return [] }
+  world.trail(entry)
+    .filter(menu => menu != entry and world.blamed(entry, saved).any(rule => rule.owner == menu))
+}
+
+fn expected_sentence(world: World, entry: Int, model: Int) -> Text {
+  saved = world.saved(model)
+  state = predicate(world.visibility(entry, saved))
+  if state == "is shown" {
+    has_rules = not world.rules_around(entry).is_empty()
+    return "It is shown on m{model}, {if has_rules { "since no condition holds" } else { "and has no conditions" }}."
+  }
+
+  var reasons = responsible_menus(world, entry, saved)
+    .map(menu => "it's inside the menu \"E{menu}\", which {state}")
+  if world.blamed(entry, saved).any(rule => rule.owner == entry) {
+    reasons.push(
+      "its own condition {if state.starts_with("may") { "is unknown" } else { "holds" }}"
+    )
+  }
+
+  "It {state} on m{model}, because {reasons.join(", and ")}."
+}
+
+// Returns a rule's heading, and then the rule with its marks.
+fn expected_rule(
+  world: World,
+  entry: Int,
+  saved: Saved,
+  rule: PlainRule,
+  is_blamed: Bool,
+) -> List<Text> {
+  whose = if rule.owner == entry { "Its own" } else { "Of the menu \"E{rule.owner}\"" }
+  truth = ["false", "unknown", "true"][world.score(rule.formula, saved)]
+  text = "{rule.effect} if {world.written(rule.formula, saved)}"
+  [
+    "{whose}, line {rule.line}: {truth}",
+    if is_blamed { text } else { text.replace("«", "‹").replace("»", "›") },
+  ]
+}
+
+test "the sentence and the highlights are the plain model's, on each model in turn" (
+  world: World,
+  entry: EntryNumber,
+) {
+  var shown = page_of(world, entry)
+  for model in 0..model_count {
+    expect shown.lines()[2] == expected_sentence(world, entry, model)
+
+    saved = world.saved(model)
+    blamed = world.blamed(entry, saved)
+    others = world.rules_around(entry).filter(rule => not blamed.has(rule))
+    rules = shown.marked_lines().filter(
+      line => ["Its own", "Of the", "hide if", "gray if"].any(start => line.starts_with(start))
+    )
+    expect rules
+      == blamed.flat_map(rule => expected_rule(world, entry, saved, rule, true))
+        + others.flat_map(rule => expected_rule(world, entry, saved, rule, false))
+    shown.press("\t")
+  }
+}
+
+// Returns the start of each row under "Causes and fixes", with the first line of the page that it
+// should open.
+fn expected_links(world: World, entry: Int, saved: Saved) -> List<(Text, Text)> {
+  settings = world.responsible_settings(entry, saved)
+    .map(which => ("Setting s{which} = {value_text(which, saved[which])}", world.heading(which)))
+  menus = responsible_menus(world, entry, saved)
+    .map(menu => ("Menu {world.path(menu)}", world.path(menu)))
+  goal = if world.visibility(entry, saved).contains("hidden") { "reveal" } else { "enable" }
+  fixes = world.fixes(entry, saved).map(fix => {
+    warning = if fix.outcome == "shown" { "" } else { ", though it {predicate(fix.outcome)}" }
+    (
+      "Fix Set s{fix.which} to {value_text(fix.which, fix.value)} to {goal} it{warning}",
+      world.heading(fix.which),
+    )
+  })
+
+  settings + menus + fixes
+}
+
+test "the causes and fixes are the plain model's, and each opens its page" (
+  world: World,
+  entry: EntryNumber,
+) {
+  var shown = page_of(world, entry)
+  for model in 0..model_count {
+    rows = shown.lines()
+      .filter(line => ["Setting ", "Menu ", "Fix "].any(start => line.starts_with(start)))
+    var links = List<(Text, Text)>()
+    shown.press("\x1b[H")
+    for row in rows {
+      shown.press("\r")
+      links.push((row.cut_text(" (").0.trim_suffix("."), shown.lines()[1]))
+      shown.press(escape)
+      shown.press(down)
+    }
+
+    expect links.sorted() == expected_links(world, entry, world.saved(model)).sorted()
+    shown.press("\t")
   }
 }

@@ -70,6 +70,13 @@ pub fn World.is_option(self, which: Int) -> Bool {
   which < setting_count and @variables[which].source == :option and not @is_menu(which)
 }
 
+pub fn World.path(self, entry: Int) -> Text { @trail(entry).map(at => "E{at}").join(" > ") }
+
+// Returns a setting's title and name.
+pub fn World.heading(self, which: Int) -> Text {
+  "{if @is_option(which) { "E" } else { "S" }}{which} (s{which})"
+}
+
 // Returns all the rules. Each entry is on a line of its own, with its rules below it.
 fn World.rules(self) -> List<PlainRule> {
   var rules = List<PlainRule>()
@@ -160,6 +167,22 @@ pub fn World.blamed(self, entry: Int, saved: Saved) -> List<PlainRule> {
   @rules_around(entry).filter(rule => visibility_names[@severity(rule, saved)] == visibility)
 }
 
+// Reads the settings' names out of the marked comparisons of the rules that are to blame.
+pub fn World.responsible_settings(self, entry: Int, saved: Saved) -> List<Int> {
+  var found = List<Int>()
+  for rule in @blamed(entry, saved) {
+    for piece in @written(rule.formula, saved).split_text("«").list()[1..] {
+      (marked, _) = piece.cut_text("»")
+      for which in 0..setting_count {
+        is_beside_the_point = @score(rule.formula, saved) == 1 and saved[which] is not none
+        if marked.contains("s{which}") and not is_beside_the_point { found.push_unique(which) }
+      }
+    }
+  }
+
+  found.sorted()
+}
+
 // Tries every value of every setting.
 pub fn World.fixes(self, entry: Int, saved: Saved) -> List<PlainFix> {
   before = @visibility(entry, saved)
@@ -191,19 +214,34 @@ pub fn World.fixes(self, entry: Int, saved: Saved) -> List<PlainFix> {
 
 // The files
 
-// Has only the parentheses that it needs. `binding` is 1 inside an `and`, and 2 after a `not`.
-pub fn World.written(self, formula: Formula, binding: Int = 0) -> Text {
+// Has only the parentheses that it needs. `binding` is 1 inside an `and`, and 2 after a `not`. If
+// it's given a model's values, it puts the comparisons that decide it in « and ».
+pub fn World.written(self, formula: Formula, marking: Saved? = none, binding: Int = 0) -> Text {
+  (open, close) = if marking is none { ("", "") } else { ("«", "»") }
   match formula {
     :with_value(which, raw_sign, constant) => {
       (sign, value) = @sign_and_value(which, raw_sign, constant)
-      "s{which} {signs[sign]} {value_text(which, value)}"
+      "{open}s{which} {signs[sign]} {value_text(which, value)}{close}"
     }
-    :numbers(left, sign, right) => "s{left}{signs[sign]}s{right}"
-    :fixed(holds) => "{holds}"
-    :opposite(inner) => "not {@written(inner, 2)}"
-    :both(a, b) => bracketed("{@written(a, 1)} and {@written(b, 1)}", binding > 1)
-    :either(a, b) => bracketed("{@written(a)} or {@written(b)}", binding > 0)
+    :numbers(left, sign, right) => "{open}s{left}{signs[sign]}s{right}{close}"
+    :fixed(holds) => "{open}{holds}{close}"
+    :opposite(inner) => "not {@written(inner, marking, 2)}"
+    :both(a, b) => bracketed(@sides(formula, [a, b], marking, 1).join(" and "), binding > 1)
+    :either(a, b) => bracketed(@sides(formula, [a, b], marking, 0).join(" or "), binding > 0)
   }
+}
+
+fn World.sides(
+  self,
+  whole: Formula,
+  sides: [Formula],
+  marking: Saved?,
+  binding: Int,
+) -> List<Text> {
+  sides.map(side => {
+    agrees = marking is some(saved) and @score(side, saved) == @score(whole, saved)
+    @written(side, if agrees { marking } else { none }, binding)
+  })
 }
 
 fn bracketed(text: Str, is_needed: Bool) -> Text {

@@ -43,6 +43,20 @@ pub fn Screen.press(edit self, keys: Str) {
 pub fn Screen.lines(self) -> List<Text> { tidy(@frame.text()) }
 pub fn Screen.highlighted(self) -> List<Text> { tidy(ui.highlighted_text(@frame)) }
 
+// The same lines, with reverse video in « and », and underlining in ‹ and ›.
+pub fn Screen.marked_lines(self) -> List<Text> {
+  rows = @frame.runs().map(
+    row => row
+      .map(run => {
+        if run.style.reverse { return "«{run.text}»" }
+        if run.style.underline { "‹{run.text}›" } else { copy run.text }
+      })
+      .join("")
+  )
+
+  tidy(rows.join("\n"))
+}
+
 // The text may wrap from one line to the next.
 pub fn Screen.shows(self, text: Str) -> Bool { @lines().join(" ").contains(text) }
 

@@ -1,3 +1,6 @@
+import ./plain_model {
+  EntryNumber, World, entry_count, model_count, numbers, setting_count, value_text,
+}
 import ./samples
 import ./screen { after, down }
 
@@ -48,4 +51,46 @@ test "models that don't fit come into view when they're chosen" {
   expect narrow.shows("Models 1 to 2 of 3") and narrow.shows("* fast_boot off on boot_delay")
   narrow.press("\t\t")
   expect narrow.shows("Models 3 to 3 of 3") and narrow.shows("* fast_boot ? boot_delay")
+}
+
+fn labels(world: World, entry: Int) -> List<Text> {
+  numbers(0, model_count - 1).map(model => world.label(entry, model))
+}
+
+fn entry_row(world: World, entry: Int) -> Text {
+  "{world.title_and_menus(entry)} {labels(world, entry).join(" ")}"
+}
+
+test "d lists just the entries that differ in the plain model" (world: World) {
+  var shown = screen.start(world.loaded(), (100, 24))
+  shown.press("{each("", "\t")}d")
+  differing = numbers(0, entry_count - 1).filter(entry => Set.of(labels(world, entry)).size > 1)
+  expect shown.lines().filter(line => line.starts_with("E") and line[1].is_digit())
+    == differing.map(entry => entry_row(world, entry))
+  expect shown.shows("Every entry has the same visibility") == differing.is_empty()
+}
+
+// Each deciding value is in ‹ and ›.
+fn setting_row(world: World, entry: Int, which: Int) -> Text {
+  values = numbers(0, model_count - 1).map(model => value_text(which, world.saved(model)[which]))
+  cells = List.filled_by(model_count, model => {
+    is_deciding = world.responsible_settings(entry, world.saved(model)).has(which)
+    if is_deciding { "‹{values[model]}›" } else { copy values[model] }
+  })
+
+  "{if Set.of(values).size > 1 { "* " } else { "" }}s{which} {cells.join(" ")}"
+}
+
+test "a comparison has the plain model's values, stars and underlining" (
+  world: World,
+  entry: EntryNumber,
+) {
+  var shown = screen.start(world.loaded(), (100, 24))
+  shown.press("/E{entry}\rc")
+  expect shown.lines().has(entry_row(world, entry))
+
+  conditions = world.rules_around(entry).map(rule => world.written(rule.formula)).join(" ")
+  read = numbers(0, setting_count - 1).filter(which => conditions.contains("s{which}"))
+  expect shown.marked_lines().filter(line => line.trim_prefix("* ").starts_with("s")).sorted()
+    == read.map(which => setting_row(world, entry, which)).sorted()
 }

@@ -1,4 +1,4 @@
-import ./plain_model { PlainRule, Saved, World, entry_count, model_count, value_text }
+import ./plain_model { EntryNumber, PlainRule, Saved, World, model_count, value_text }
 import ./samples
 import ./screen { Screen, after, down, escape }
 
@@ -116,8 +116,6 @@ test "a highlight survives wrapping, at any width" {
 }
 
 // The rest of this file compares the page with the plain model.
-type EntryNumber = Int where 0 <= it < entry_count
-
 table predicate(visibility: Str) -> Str {
   "hidden"       => "is hidden"
   "maybe_hidden" => "may be hidden"

@@ -1,3 +1,4 @@
+import ./plain_model { EntryNumber, World, entry_count, model_count, numbers, value_text }
 import ./screen { after, down, escape }
 
 const startup = "{down}\r"
@@ -29,4 +30,38 @@ test "a menu says so if the model that's switched to hides it" {
 
 test "Esc comes back to the row that was opened" {
   expect after("{startup}{down}{escape}").highlighted() == ["Startup >"]
+}
+
+fn expected_row(world: World, entry: Int, model: Int) -> Text {
+  var row = "E{entry}"
+  if world.is_menu(entry) { row.add(" >") }
+  if world.is_option(entry) { row.add(" [{value_text(entry, world.saved(model)[entry])}]") }
+  if world.label(entry, model) != "shown" { row.add(" {world.label(entry, model)}") }
+  row
+}
+
+test "a menu has the plain model's entries, on each model in turn" (
+  world: World,
+  entry: EntryNumber,
+) {
+  menus_of = numbers(0, entry_count - 1).map(at => world.trail(at).filter(menu => menu != at))
+  siblings = numbers(0, entry_count - 1).filter(at => menus_of[at] == menus_of[entry])
+  var shown = screen.start(world.loaded())
+  shown.press("/E{entry}\rm")
+  expect shown.highlighted() == [expected_row(world, entry, 0)]
+
+  // Goes around the models twice, with the hidden entries listed and without.
+  var lists_hidden = world.label(entry, 0) == "hidden"
+  for step in 0..2 * model_count {
+    model = step % model_count
+    listed = siblings.filter(at => lists_hidden or world.label(at, model) != "hidden")
+    expect shown.lines().filter(line => line.starts_with("E"))
+      == listed.map(at => expected_row(world, at, model))
+
+    shown.press("\t")
+    if model == model_count - 1 {
+      shown.press("h")
+      lists_hidden = not lists_hidden
+    }
+  }
 }

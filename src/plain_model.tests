@@ -43,6 +43,7 @@ pub data World {
   steps: [[Step?; setting_count]; model_count],
 }
 
+pub type EntryNumber = Int where 0 <= it < entry_count
 pub type Saved = [Int?; setting_count]
 pub data PlainRule { owner: Int, effect: Text, formula: Formula, line: Int }
 pub data PlainFix { which: Int, value: Int, outcome: Text }
@@ -71,6 +72,12 @@ pub fn World.is_option(self, which: Int) -> Bool {
 }
 
 pub fn World.path(self, entry: Int) -> Text { @trail(entry).map(at => "E{at}").join(" > ") }
+
+// Returns the title, and then those of its menus, as a table has them.
+pub fn World.title_and_menus(self, entry: Int) -> Text {
+  (menus, title) = @path(entry).cut_last('>')
+  if title is none { menus } else { "E{entry} {menus.trim()}" }
+}
 
 // Returns a setting's title and name.
 pub fn World.heading(self, which: Int) -> Text {
@@ -159,6 +166,11 @@ const visibility_names: List<Text> = ["shown", "maybe_grayed", "grayed", "maybe_
 
 pub fn World.visibility(self, entry: Int, saved: Saved) -> Text {
   visibility_names[@rules_around(entry).map(rule => @severity(rule, saved)).max() else 0]
+}
+
+pub fn World.label(self, entry: Int, model: Int) -> Text {
+  labels = ["shown", "may be grayed", "grayed out", "may be hidden", "hidden"]
+  labels[visibility_names.find(@visibility(entry, @saved(model))) else panic("no such visibility")]
 }
 
 // A rule is to blame if it would give the entry its visibility all by itself.

@@ -50,6 +50,7 @@ pub fn parse(text: Str) -> Setup {
 fn Reader.read_line(edit self, line: Int, edit input: Scanner) {
   indent = input.eat_while(" ").size
   if input.eat("\t") { fail input.error("indent with spaces, not tabs") }
+  if input.eat("\x0c") { fail input.error("indent with spaces, not form feeds") }
 
   parent = @parent_at(indent, input)
   keyword = input.eat_word(word_bytes)

@@ -52,6 +52,9 @@ test "a mistake is reported with its line" {
     (`menu " "`, "there's nothing between the quotes"),
     (`menu "B" now`, "didn't expect `now`"),
     ("\tmenu \"B\"", "indent with spaces, not tabs"),
+    ("\x0c  action \"B\"", "indent with spaces, not form feeds"),
+    ("# note\r    hide if true", "end lines with LF or CR LF, not with CR alone"),
+    ("\r  action \"B\"", "end lines with LF or CR LF, not with CR alone"),
     (` menu "B"`, "this doesn't line up with any line above it"),
     (`    menu "B"`, "only a menu has entries under it"),
     (`  fact f "F": a`, "a fact is in no menu, so don't indent it"),

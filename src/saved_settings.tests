@@ -21,6 +21,7 @@ test "a mistake is reported with its line" {
     ("n = 6", "`n` has to be one of -5..5"),
     ("n =", "`n` has to be one of -5..5"),
     ("n = 1.5", "didn't expect `.5`"),
+    ("# saved\rn = 1\r", "end lines with LF or CR LF, not with CR alone"),
   )
   expect parsed("a = on\n{line}") fails Mistake { line: 2, message }
 }

@@ -8,6 +8,11 @@ pub data Mistake { line: Int, message: Text }
 // start of that line.
 pub fn for_each(text: Str, read_line: fn(Int, edit Scanner) fails scan.ParseError) {
   for index, line in text.trim_prefix("\u{feff}").lines() {
+    // An editor may show a lone CR as a line break, so a comment mustn't swallow what follows one.
+    if line.trim_end().has('\r') {
+      fail Mistake { line: index + 1, message: "end lines with LF or CR LF, not with CR alone" }
+    }
+
     if line.is_blank() or line.trim_start().starts_with("#") { continue }
 
     var input = scan.new(line, scan.Comments { line: "#" })

@@ -47,7 +47,9 @@ fn parse_and(edit input: Scanner, scope: Scope) -> Condition {
 }
 
 fn parse_part(edit input: Scanner, scope: Scope) -> Condition {
-  max_depth 500  // Everything that works on a condition recurses, so this protects the stack.
+  // Everything that works on a condition recurses, so this protects the stack. It allows 500
+  // levels, and the comparison inside them.
+  max_depth 501
 
   if input.eat_keyword("not", word_bytes) { return :negation(parse_part(edit input, scope)) }
   if not input.eat_token("(") { return :compare(parse_comparison(edit input, scope)) }

@@ -54,4 +54,11 @@ test "mistakes are explained" {
   expect mistake_in(each("(", "not ").repeat(100_000)) == "the condition is nested too deeply"
 }
 
+test "parentheses and `not` nest 500 deep, and no deeper" {
+  (open, close) = each(("(", ")"), ("not ", ""), ("(true and ", ")"))
+  expect truth_of("{open.repeat(500)}true{close.repeat(500)}") == :yes
+  expect mistake_in("{open.repeat(501)}true{close.repeat(501)}")
+    == "the condition is nested too deeply"
+}
+
 test "no text makes it panic" (text: Text) { _ = mistake_in(text) }

@@ -41,6 +41,21 @@ test "a comparison knows where it's written" {
     == ["mode == legacy", "delay>9", "false"]
 }
 
+table Gap | text: Str {
+  tight   | ""
+  space   | " "
+  wide    | " \t "
+}
+
+test "a comparison's place has none of the spaces around it" (choices: [Gap; 9]) {
+  gaps = choices.map(gap => gap.text)
+  first = "delay{gaps[0]}<={gaps[1]}note"
+  second = "mode{gaps[2]}!={gaps[3]}uefi"
+  text = "{gaps[4]}not{gaps[5]}({gaps[6]}{first} {gaps[7]}or {second}{gaps[8]})and {gaps[0]}true{gaps[1]}"
+  expect parsed(text).comparisons().map(part => copy text[part.start..part.end])
+    == [first, second, "true"]
+}
+
 test "mistakes are explained" {
   expect mistake_in(each("", "true and", "or true", "é")) == "expected a setting's name"
   expect mistake_in("mood == uefi") == "there's no setting named `mood`"

@@ -1,3 +1,5 @@
+import ./samples
+
 const sample = """
   # A comment
   menu "Boot"  # another
@@ -72,6 +74,27 @@ test "a mistake is reported with its line" {
     (`fact f "F": 2..1`, "2 is above 1"),
   )
   expect mistake_in("menu \"A\"\n  option x \"X\": 0..1\n{text}") == "3: {message}"
+}
+
+test "a bad line is never skipped, wherever it is" {
+  bad = each("oops", "  oops", `menu "M" oops`, "    hide oops", "  help")
+  ending = each("\n", "\r\n")
+  for at in 0..=samples.menus.lines().size {
+    text = samples.with_line(samples.menus, at, bad, ending)
+    expect mistake_in(text).starts_with("{at + 1}: ")
+  }
+}
+
+// Conditions are read last, so each bad one has a good indent, to be the file's only mistake.
+test "a bad condition is never skipped, whichever entry it's on" {
+  bad = each("hide if oops", "gray if true oops", "hide if")
+  for at, line in samples.menus.lines() {
+    if line.words().first() is not some("menu" | "option" | "action") { continue }
+
+    indent = " ".repeat(line.size - line.trim_start().size + 2)
+    text = samples.with_line(samples.menus, at + 1, indent + bad, "\n")
+    expect mistake_in(text).starts_with("{at + 2}: ")
+  }
 }
 
 expect mistake_in("# nothing") == "1: there are no menus or options"

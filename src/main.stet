@@ -15,6 +15,9 @@ import ./saved_settings
 import ./source_lines { Mistake }
 import ./view
 
+// No file is ever changed.
+claim never uses files except [files.read]
+
 // Browses firmware setup menus, and explains what hides or grays out each option.
 data Options {
   menus: cli.File,     // the description of the menus

@@ -21,3 +21,10 @@ pub fn laptops() -> Fleet {
 pub fn entry_titled(fleet: Fleet, title: Str) -> EntryId {
   EntryId(fleet.setup.entries.find_where(entry => entry.title == title) else panic("no {title}"))
 }
+
+// Puts `line` into a file, so that it becomes line `at + 1`.
+pub fn with_line(text: Str, at: Size, line: Str, ending: Str) -> Text {
+  var lines = text.lines()
+  lines.insert(at, line)
+  lines.join(ending)
+}

@@ -1,4 +1,5 @@
 import ./description
+import ./samples
 import ./setup { SettingId }
 import ./source_lines { Mistake }
 
@@ -24,4 +25,21 @@ test "a mistake is reported with its line" {
     ("# saved\rn = 1\r", "end lines with LF or CR LF, not with CR alone"),
   )
   expect parsed("a = on\n{line}") fails Mistake { line: 2, message }
+}
+
+test "a bad line is never skipped, wherever it is" {
+  setup = description.parse(samples.menus)
+  bad = each("oops = on", "tpm", "tpm = v3", "tpm = v1 v2", "= v1")
+  ending = each("\n", "\r\n")
+  for at in 0..=samples.prototype.lines().size {
+    text = samples.with_line(samples.prototype, at, bad, ending)
+    reported = {
+      _ = parse(text, setup)
+      0
+    } catch e {
+      e.line
+    }
+
+    expect reported == at + 1
+  }
 }

@@ -1,4 +1,4 @@
-import ./plain_model { EntryNumber, PlainRule, Saved, World, model_count, value_text }
+import ./plain_model { EntryNumber, PlainRule, Saved, World, model_count, predicate, value_text }
 import ./samples
 import ./screen { Screen, after, down, escape }
 
@@ -50,6 +50,8 @@ test "the rule that's responsible comes first, and the rest scroll into view" {
   expect shown.shows("line 32: true") and not shown.shows("line 31:")
   shown.press("\x1b[6~".repeat(20))
   expect shown.shows("line 31: false")
+  shown.press("\x1b[5~".repeat(20))
+  expect shown.shows("line 32: true")
 }
 
 test "the fixes are listed, and each leads to its setting" {
@@ -116,13 +118,6 @@ test "a highlight survives wrapping, at any width" {
 }
 
 // The rest of this file compares the page with the plain model.
-table predicate(visibility: Str) -> Str {
-  "hidden"       => "is hidden"
-  "maybe_hidden" => "may be hidden"
-  "grayed"       => "is grayed out"
-  "maybe_grayed" => "may be grayed out"
-  else           => "is shown"
-}
 
 // Opens an entry on a screen that's large enough for nothing to wrap or scroll.
 fn page_of(world: World, entry: Int) -> Screen {
@@ -195,18 +190,23 @@ test "the sentence and the highlights are the plain model's, on each model in tu
   }
 }
 
-// Returns the start of each row under "Causes and fixes", with the first line of the page that it
-// should open.
+// Returns each row under "Causes and fixes", with the first line of the page that it should open.
 fn expected_links(world: World, entry: Int, saved: Saved) -> List<(Text, Text)> {
-  settings = world.responsible_settings(entry, saved)
-    .map(which => ("Setting s{which} = {value_text(which, saved[which])}", world.heading(which)))
+  settings = world.responsible_settings(entry, saved).map(
+    which => (
+      "Setting s{which} = {value_text(which, saved[which])} ({world.whereabouts(which, saved)})",
+      world.heading(which),
+    )
+  )
   menus = responsible_menus(world, entry, saved)
     .map(menu => ("Menu {world.path(menu)}", world.path(menu)))
   goal = if world.visibility(entry, saved).contains("hidden") { "reveal" } else { "enable" }
   fixes = world.fixes(entry, saved).map(fix => {
     warning = if fix.outcome == "shown" { "" } else { ", though it {predicate(fix.outcome)}" }
+    is_in_reach = world.is_option(fix.which) and world.visibility(fix.which, saved) == "shown"
+    note = if is_in_reach { "" } else { " (s{fix.which}: {world.whereabouts(fix.which, saved)})" }
     (
-      "Fix Set s{fix.which} to {value_text(fix.which, fix.value)} to {goal} it{warning}",
+      "Fix Set s{fix.which} to {value_text(fix.which, fix.value)} to {goal} it{warning}{note}.",
       world.heading(fix.which),
     )
   })
@@ -226,7 +226,7 @@ test "the causes and fixes are the plain model's, and each opens its page" (
     shown.press("\x1b[H")
     for row in rows {
       shown.press("\r")
-      links.push((row.cut_text(" (").0.trim_suffix("."), shown.lines()[1]))
+      links.push((row, shown.lines()[1]))
       shown.press(escape)
       shown.press(down)
     }

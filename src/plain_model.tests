@@ -173,6 +173,23 @@ pub fn World.label(self, entry: Int, model: Int) -> Text {
   labels[visibility_names.find(@visibility(entry, @saved(model))) else panic("no such visibility")]
 }
 
+pub table predicate(visibility: Str) -> Str {
+  "hidden"       => "is hidden"
+  "maybe_hidden" => "may be hidden"
+  "grayed"       => "is grayed out"
+  "maybe_grayed" => "may be grayed out"
+  else           => "is shown"
+}
+
+// Says where a setting is changed, if it can be.
+pub fn World.whereabouts(self, which: Int, saved: Saved) -> Text {
+  if @variables[which].source == :fact { return "a fact of the hardware" }
+  if not @is_option(which) { return "in no menu" }
+
+  visibility = @visibility(which, saved)
+  if visibility == "shown" { "in {@path(which)}" } else { "its option {predicate(visibility)}" }
+}
+
 // A rule is to blame if it would give the entry its visibility all by itself.
 pub fn World.blamed(self, entry: Int, saved: Saved) -> List<PlainRule> {
   visibility = @visibility(entry, saved)

@@ -1,4 +1,6 @@
+import ./plain_model { World, entry_count, numbers, setting_count }
 import ./screen { after, down, escape }
+import ./setup { SettingId }
 
 // These open an option on travel-13, where it's hidden.
 const usb_boot = "{down}\r{down.repeat(3)}\r\t"
@@ -37,4 +39,32 @@ test "m goes to the subject's place in the menus, even if it's hidden" {
 
 test "Backspace goes up to the menu around this one" {
   expect after("{pxe_boot}m\x7f").highlighted() == ["Network Boot > hidden"]
+}
+
+test "a setting's page lists its option and its readers, as the plain model has them" (
+  world: World,
+) {
+  which = each(0..setting_count)
+  var shown = screen.start(world.loaded(), (100, 24))
+
+  // No keys lead to the setting of an option that nothing reads, so go there directly.
+  id = shown.fleet.setup.settings.find_where(setting => setting.name == "s{which}")
+    else panic("no such setting")
+  shown.app.visit(shown.fleet, :setting(SettingId(id)))
+  shown.press("")
+
+  var expected = List<Text>()
+  for entry in numbers(0, entry_count - 1) {
+    row = "{world.title_and_menus(entry)} {world.label(entry, 0)}"
+    if entry == which and world.is_option(which) {
+      expected.insert(0, "Set by {row}")
+    } else if world.rules_around(entry)
+        .any(rule => rule.owner == entry and world.written(rule.formula).contains("s{which}")) {
+      expected.push("Read by {row}")
+    }
+  }
+
+  expect shown.lines().filter(line => line.contains(" by E")) == expected
+  expect shown.shows("No condition reads it.") == expected.is_empty()
+  expect shown.shows("({world.whereabouts(which, world.saved(0))}).")
 }

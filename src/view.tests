@@ -3,6 +3,7 @@ import ./screen { after, down, left }
 
 test "Tab and the arrows go around the models" {
   expect after(each("", "\t\t\t", "\t{left}")).shows("Model: [office-14] travel-13 prototype")
+  expect after(each("\t", "\x1b[C")).shows("Model: office-14 [travel-13] prototype")
   expect after(each("\t\t", left, "\x1b[Z")).shows("Model: office-14 travel-13 [prototype]")
 }
 

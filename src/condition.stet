@@ -198,7 +198,7 @@ pub proof fn same_parts_same_answer(condition: Condition, a: Values, b: Values) 
   claim meaning(condition, a) == meaning(condition, b)
 
   match condition {
-    :compare(own) => { prove is_in(condition, own) }
+    :compare(_) => {}
     :negation(inner) => same_parts_same_answer(inner, a, b)
     :all_of(parts) | :any_of(parts) => {
       prove every part in parts { meaning(part, a) == meaning(part, b) } by {

@@ -126,12 +126,8 @@ fn marked_rule(rule: Rule, values: Values, style: Style) -> List<Run> {
   var runs: List<Run> = [Run { text: "{rule.effect.name} if " }], done = 0
   parts = rule.condition.deciding(values)
   for at, part in parts {
-    invariant 0 <= done <= rule.text.size
     invariant spelled(runs) == "{rule.effect.name} if " + rule.text.bytes[..done]
     invariant runs.size == 2 * at + 1
-    invariant every k, run in runs {
-      run.style == if k > 0 and k % 2 == 0 { style } else { Style {} }
-    }
 
     invariant every k, marked in parts[..at] {
       marked.start <= marked.end <= rule.text.size

@@ -1,10 +1,9 @@
 // Puts the reasons for an entry's visibility into words.
 part proofs/explanation
 
-import ./condition { Comparison, Values, come_out_alike, has_a_say }
+import ./condition { Comparison, Values, come_out_alike, has_a_say, meaning }
 import ./fixes { Fix }
 import ./fleet { Model }
-import ./proofs/phrases { join_contains, longer_text_contains }
 import ./setup { EntryId, SettingId, Setup }
 import ./visibility { Cause, Visibility, is_hidden, is_to_blame, verdict }
 
@@ -68,24 +67,12 @@ pub fn summary(setup: Setup, id: EntryId, model: Model) -> Text {
   }
 
   reasons = owners.map(owner => reason(setup, id, owner, state))
-  because = reasons.join(", and ")
-  prove every menu: EntryId {
-    if is_responsible_menu(setup, id, model.values, menu) {
-      "{opening}, because {because}.".contains(menu_phrase(setup, menu))
-    }
-  } by {
-    join_contains(reasons, ", and ", menu_phrase(setup, menu))
-    longer_text_contains("{opening}, because ", because, ".", menu_phrase(setup, menu))
-  }
-
-  "{opening}, because {because}."
+  "{opening}, because {reasons.join(", and ")}."
 }
 
 // Says what the rules of `owner`, which is the entry or a menu around it, have to do with it.
 fn reason(setup: Setup, id: EntryId, owner: EntryId, state: Visibility) -> Text {
-  claim if owner != id { result.contains(menu_phrase(setup, owner)) } by {
-    prove appears_at(result, menu_phrase(setup, owner), 5)
-  }
+  claim if owner != id { result.contains(menu_phrase(setup, owner)) }
 
   if owner == id {
     return "its own condition {if state is :hidden | :grayed { "holds" } else { "is unknown" }}"
@@ -112,13 +99,7 @@ pub fn responsible_settings(setup: Setup, id: EntryId, model: Model) -> List<Set
   }
 
   parts = deciding_parts(setup, id, model.values)
-  found = Set.of(parts.flat_map(part => settings_behind(part, model.values))).keys()
-  prove every part in parts {
-    every setting: SettingId {
-      if turns_on(part, model.values, setting) { found.has(setting) }
-    }
-  }
-
+  found = settings_behind_all(parts, model.values)
   proof same_settings_same_answers(parts, model.values, found)
   found
 }
@@ -139,7 +120,32 @@ fn deciding_parts(setup: Setup, id: EntryId, values: Values) -> List<Comparison>
     }
   }
 
-  visibility.causes(setup, id, values).flat_map(cause => cause.rule.condition.deciding(values))
+  causes = visibility.causes(setup, id, values)
+  parts = causes.flat_map(cause => cause.rule.condition.deciding(values))
+
+  // Any one of the causes is enough, so follow the first.
+  prove every other: Values {
+    if is_hidden(setup, id, values) and come_out_alike(parts, values, other) {
+      is_hidden(setup, id, other)
+    }
+  } by {
+    spec first = causes[0]
+    prove is_to_blame(setup, id, values, first)
+    prove every part in first.rule.condition.deciding(values) { parts.has(part) }
+    prove come_out_alike(first.rule.condition.deciding(values), values, other)
+    prove meaning(first.rule.condition, other) == :yes
+    visibility.rule_on_trail_counts(setup, id, other, first)
+  }
+
+  parts
+}
+
+fn settings_behind_all(parts: [Comparison], values: Values) -> List<SettingId> {
+  claim every setting: SettingId {
+    result.has(setting) == any part in parts { turns_on(part, values, setting) }
+  }
+
+  Set.of(parts.flat_map(part => settings_behind(part, values))).keys()
 }
 
 fn settings_behind(comparison: Comparison, values: Values) -> List<SettingId> {

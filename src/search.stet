@@ -1,6 +1,7 @@
 // Finds entries and settings by words. It never looks at a model, so nothing is hidden from it.
+part proofs/search
+
 import unicode
-import ./proofs/phrases { folding_keeps_start, longer_text_contains }
 import ./setup { EntryId, SettingId, Setup }
 
 spec fn folded(text: [u8]) -> [u8] { unicode.fold_full_spec(utf8_chars(text)) }
@@ -47,11 +48,6 @@ fn is_direct_match(setup: Setup, id: EntryId, words: [Text]) -> Bool {
   title = setup.entries[id].title
   rest = " {name_of(setup, id)}"
   proof folding_keeps_start(title, rest)
-  prove every word in words {
-    if folded(title).contains(word) { folded(title + rest).contains(word) }
-  } by {
-    longer_text_contains([], folded(title), folded(rest), word)
-  }
 
   has_all(title + rest, words)
 }

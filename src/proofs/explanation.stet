@@ -14,13 +14,4 @@ proof fn same_settings_same_answers(parts: [Comparison], values: Values, setting
       come_out_alike(parts, values, other)
     }
   }
-
-  prove every part in parts {
-    if part.truth(values) != :unknown {
-      (if part.left is :setting(left) { turns_on(part, values, left) and settings.has(left) })
-        and (if part.right is :setting(right) {
-          turns_on(part, values, right) and settings.has(right)
-        })
-    }
-  }
 }

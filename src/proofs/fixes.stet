@@ -77,7 +77,6 @@ proof fn tried_numbers_suffice(
     spec near = stand_in(value, current, rivals, values)
     prove tried.has(near)
     same_side_same_verdict(setup, id, values, setting, rivals, near, value)
-    prove cures(setup, id, values, setting, near)
   }
 }
 

@@ -130,10 +130,6 @@ fn deciding_parts(setup: Setup, id: EntryId, values: Values) -> List<Comparison>
     }
   } by {
     spec first = causes[0]
-    prove is_to_blame(setup, id, values, first)
-    prove every part in first.rule.condition.deciding(values) { parts.has(part) }
-    prove come_out_alike(first.rule.condition.deciding(values), values, other)
-    prove meaning(first.rule.condition, other) == :yes
     visibility.rule_on_trail_counts(setup, id, other, first)
   }
 

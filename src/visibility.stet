@@ -199,8 +199,6 @@ pub proof fn blamed_menu_shares_verdict(setup: Setup, id: EntryId, values: Value
 pub proof fn rule_on_trail_counts(setup: Setup, id: EntryId, values: Values, cause: Cause) {
   require is_on_trail(setup, id, cause)
   claim has_rule(setup, id, cause.rule.effect, values, meaning(cause.rule.condition, values))
-
-  rules_are_inherited(setup, id, cause.owner, values)
 }
 
 proof fn rules_are_inherited(setup: Setup, id: EntryId, menu: EntryId, values: Values) {

@@ -50,14 +50,38 @@ A model is named after its file, which has a line for each saved value. One that
     retries = 3
 
 ## What's proved
-These hold for any menus and values, once they've been read:
-- An entry is called hidden just when a hiding condition holds on it or on a menu around it. The same goes for graying out an entry that's sure not to be hidden. The conditions that are blamed for hiding it are exactly those that hold, each with the entry or menu that it's written on.
-- A comparison is unknown just when one of its values is missing, and a condition with an unknown part is unknown unless its other parts settle it. What's called hidden, or sure not to be, stays so whatever the missing values turn out to be.
-- The parts that are picked for highlighting are enough to decide a true or false condition. For an unknown one, there's at least one, and each lacks a value.
-- Every fix sets one setting that isn't hardware to a value that it allows. Afterward nothing hides the entry, whatever the missing values are. A fix for a grayed-out entry enables it.
+These hold for any menus and values, once they've been read, and for each call that returns.
+
+**Visibility**
+- A comparison means what its sign says, and is unknown just when one of its values is missing. A condition with an unknown part is unknown unless its other parts settle it.
+- An entry is called hidden just when a hiding condition holds on it or on a menu around it, and "may be hidden" when none holds but one is unknown. The same goes for graying out an entry that's sure not to be hidden. The visibilities that are stored for each model are these.
+- What's called hidden, or sure not to be, stays so whatever the missing values turn out to be.
+
+**Explanations**
+- The conditions that are blamed are exactly those that give the entry its visibility, each with the entry or menu that it's written on. Unless the entry is shown, there's at least one.
+- The sentence opens with the entry's visibility and names each menu that's to blame. That menu has the same visibility itself.
+- A comparison is picked for highlighting just when no `and` or `or` around it overrules the part that it's in. Those that are picked are enough to decide a true or false condition. For an unknown one, there's at least one, and each lacks a value.
+- The text that's handed to the screen is the condition as written, with just the picked comparisons marked. This takes the reader's word for where each comparison starts and ends.
+- The menus offered for a jump are just those to blame. The settings are just those in the blamed conditions' picked comparisons, and of an unknown comparison, only the missing ones. A hidden entry stays hidden as long as those settings keep their values.
+
+**Fixes**
+- Every fix sets one setting that isn't hardware to a value that it allows. Afterward nothing hides the entry, whatever the missing values are. A fix for a grayed-out entry enables it, and every fix records exactly the visibility that the entry then has.
+- If a single change would do, one is offered: every choice that works, and for a number, the nearest that works. This needs fewer than four billion saved values, each of them one that its setting allows. The reader of saved settings is proved to accept only allowed values.
+
+**Lists**
+- A search lists an entry whose title has every word of the query, in any case, whether or not it's hidden. Splitting the query into words, and folding its case, are only tested.
+- `d` lists an entry just when two models give it different visibilities. A setting counts as differing just when two models disagree on it.
+- A menu lists just its own entries, without the hidden ones unless they're asked for.
+- After every move, the rows of a menu, a search, an explanation and `d` are those for the present page and model.
+
+The compiler also checks that the program only reads files.
 
 ## What's only tested
-- That a fix is offered whenever a single change would do. This, the six comparisons and the reading of both files are tested against a plain model that tries every value.
-- That parts which don't decide a condition aren't highlighted.
-- The messages for mistakes in files, the search, the comparison of models, the keys, and all that's drawn, including the sentence that names a menu.
+The proofs start after the files are read, and stop before anything is drawn. Most of the rest is compared with a plain model, src/plain_model.tests, on generated setups with five entries, four settings and three models. Those have facts, options, negative numbers and missing values. They're written out as files, and the tests press keys and read the screen.
+- Against that model: that the files are read as they're meant, the whole sentence, which text is in reverse video or underlined, the order of the conditions, the wording of the fixes, that only one number is offered for a setting, the page that each row of an explanation opens, and the rows of a menu, a setting, a comparison and `d`.
+- Against a model of its own: a search by names, help texts and menus' titles, for facts, and the order of the matches.
+- On every condition of four parts, apart from mirror images: that a part is highlighted just if some answer depends on it.
+- By examples: the mistakes in files and their lines, the models' names, scrolling, wrapping, the other keys and the exit codes. Random keys at random sizes cause no panic.
 - Size: the built program is run on 20,000 options and 30 models.
+
+It's checked at run time that each entry comes after its menu, and that there's a model. So are indexes and arithmetic, and it isn't proved that none of those checks can fail.

@@ -54,6 +54,18 @@ test "the rule that's responsible comes first, and the rest scroll into view" {
   expect shown.shows("line 32: true")
 }
 
+test "the rule that's responsible is in view, however far the last page was scrolled" {
+  menus = "fact f \"F\": a, b\nmenu \"M\"\n  hide if f == b\n"
+    + "  gray if false\n".repeat(30)
+    + "  action \"Thing\""
+  var shown = screen.start(samples.fleet_of(menus, [("a", "f = a"), ("b", "f = b")]))
+  shown.press("/thing\r\x1b[6~\t")
+  expect shown.shows("line 3: true hide if f == b")
+
+  shown.press("\x1b[6~{down}\r")
+  expect shown.shows("Its own, line 3: true hide if f == b")
+}
+
 test "the fixes are listed, and each leads to its setting" {
   var travel = after("{usb_boot}\t")
   expect travel.shows("2 single setting changes would reveal it.")

@@ -50,3 +50,23 @@ test "no keys cause a panic or a stray selection, at any size" (
     expect shown.app.links.is_empty() or shown.app.selected_link() is not none
   }
 }
+
+const moves: List<Text> = ["\r", "\t", down, screen.escape, "e", "m", "c", "d", "\x1b[F"]
+
+// A list scrolls to its selection, so only a page whose first row is selected is compared.
+test "how the last page was scrolled never shows on the next, or on the next model" {
+  size = (60, 12)
+  var shown = screen.start(samples.laptops(), size)
+  shown.press(each("/http\r", "\t/pxe ret\r", "d"))
+  for move in [each(moves), each(moves)] {
+    shown.press("\x1b[6~")
+    before = (copy shown.app.page, shown.app.model)
+    shown.press(move)
+    if (shown.app.page, shown.app.model) == before or shown.app.selected != 0 { continue }
+
+    var fresh = screen.start(shown.fleet, size)
+    fresh.app = shown.app
+    fresh.press("")
+    expect shown.lines() == fresh.lines()
+  }
+}

@@ -26,8 +26,11 @@ pub fn show(edit app: App, fleet: Fleet, id: EntryId) {
 
   ui.with_size((_, room) => ui.column(height: :fill, () => {
     ui.panel("Conditions (PgUp and PgDn scroll)", padding: (1, 0), () => ui.with_size((_, rows) => {
-      conditions(setup, id, model)
-      scroll_keys(rows)
+      // The name makes the scrolling start afresh for another entry or model.
+      ui.component("{Int(id)} on {Int(app.model)}", () => {
+        conditions(setup, id, model)
+        scroll_keys(rows)
+      })
     }))
 
     if app.links.is_empty() { return }

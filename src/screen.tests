@@ -39,7 +39,7 @@ pub fn Screen.press(edit self, keys: Str) {
   })
 }
 
-// Each line comes without its borders, and with single spaces.
+// Each line comes without its borders and scroll bars, and with single spaces.
 pub fn Screen.lines(self) -> List<Text> { tidy(@frame.text()) }
 pub fn Screen.highlighted(self) -> List<Text> { tidy(ui.highlighted_text(@frame)) }
 
@@ -61,7 +61,9 @@ pub fn Screen.marked_lines(self) -> List<Text> {
 pub fn Screen.shows(self, text: Str) -> Bool { @lines().join(" ").contains(text) }
 
 fn tidy(text: Str) -> List<Text> {
-  text.replace("│", " ")
+  text
+    .replace("│", " ")
+    .replace("┃", " ")
     .lines()
     .map(line => line.words().list().join(" "))
     .filter(line => not line.is_empty())

@@ -1,4 +1,5 @@
 // Text that's too long for its place can still be read.
+import ./fleet { Fleet }
 import ./samples
 import ./screen { Screen, down }
 
@@ -37,4 +38,61 @@ test "two values that start alike are told apart in a comparison" {
   var shown = screen.start(samples.fleet_of(menus, saved))
   shown.press("dc{down}")
   expect shown.shows("th_optane") and shown.shows("thout_optane")
+}
+
+// The rest of this file draws texts of any length, in which no word comes twice.
+
+type Length = Int where 1 <= it <= 6
+type Columns = Int where 60 <= it <= 100
+
+data Lengths { depth: Length, title: Length, value: Length }
+
+fn phrase(tag: Str, length: Int) -> Text { List.filled_by(length, at => "W{tag}{at}").join(" ") }
+
+// One option at the bottom of a chain of menus. One model hides them all, and the other none.
+fn Lengths.fleet(self) -> Fleet {
+  (hiding, showing) = ("hiding".repeat(@value), "showing".repeat(@value))
+  setting = "lock".repeat(2 * @value)
+  var menus = "variable {setting} \"{phrase("v", 3 * @title)}\": {hiding}, {showing}\n"
+  for level in 0..@depth {
+    indent = " ".repeat(level)
+    menus.add("{indent}menu \"{phrase("m{level}_", @title)}\"\n")
+    menus.add("{indent} hide if {setting} == {hiding}\n")
+  }
+
+  menus.add("{" ".repeat(@depth)}option deep \"{phrase("o", 3 * @title)}\": {showing}\n")
+  (on_a, on_b) = ("{setting} = {hiding}\ndeep = {showing}", "{setting} = {showing}")
+  samples.fleet_of(menus, [("a", on_a), ("b", on_b)])
+}
+
+fn Screen.drawn_words(self) -> List<Text> {
+  @lines().join(" ").split_in(ascii_set(" \",.[]")).filter_map(word => {
+    if word.starts_with("W") { copy word } else { none }
+  })
+}
+
+// Selects each row in turn, and returns the words that came into view.
+fn Screen.read_through(edit self) -> Set<Text> {
+  var seen = Set<Text>()
+  for _ in 0..max(@app.links.size, 1) {
+    expect not @highlighted().join("").contains("…")
+    seen.extend(@drawn_words())
+    @press(down)
+  }
+
+  seen
+}
+
+test "all that a page has on a vast screen can be read on a small one" (
+  lengths: Lengths,
+  columns: Columns,
+) {
+  fleet = lengths.fleet()
+  for keys in ["/deep", "/lock", "/deep\rm", "/deep\rc", "d"] {
+    var vast = screen.start(fleet, (500, 40)), small = screen.start(fleet, (columns, 24))
+    vast.press(keys)
+    small.press(keys)
+    seen = small.read_through()
+    expect vast.drawn_words().filter(word => not seen.has(word)) == []
+  }
 }

@@ -21,6 +21,7 @@
 - In an explanation, the conditions responsible come first, with their deciding parts in reverse video. The deciding parts of the other conditions are underlined.
 - A search needs every word, in any case. Matches in an entry's title or name come first, then those that need its help text or its menus' titles, and then facts and variables.
 - A hidden or grayed-out menu can be entered here, and says that it is. Going to a hidden entry's place in the menus turns on the listing of hidden entries.
+- A row that's too long for the screen is cut, except the selected one, which wraps.
 - Saved settings are refused if they name a setting that isn't described, give one twice, or give a value that it doesn't allow.
 - Lines end with LF or CR LF. A CR in the middle of a line is refused, even in a comment.
 - Models whose files have the same name are named by their paths.

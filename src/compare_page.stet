@@ -1,7 +1,7 @@
 // Tables with a column for each model: one entry and its settings, or all the entries that differ.
 import unicode
 import extra/term_ui as ui
-import extra/tui { Run, Style }
+import extra/tui { Style }
 import ./app { App, Link }
 import ./explanation
 import ./fleet { Fleet, Model }
@@ -13,16 +13,13 @@ const name_width = 24
 
 pub fn show_entry(edit app: App, fleet: Fleet, id: EntryId) {
   setup = fleet.setup
-  ui.panel("Compare {setup.path(id)}", padding: (1, 0), () => {
-    model_table(edit app, fleet, (link, model) => match link {
+  widgets.page_panel("Compare {setup.path(id)}", () => {
+    model_table(edit app, fleet, (link, model, is_selected) => match link {
       :entry(_) => widgets.visibility_label(model.visibility(id))
       :setting(setting) => {
         is_deciding = explanation.responsible_settings(setup, id, model).has(setting)
         style = Style { underline: is_deciding, dim: not is_deciding }
-        ui.styled_text(
-          [Run { text: widgets.value_text(setup, setting, model.values), style }],
-          wraps: false,
-        )
+        widgets.cell(widgets.value_text(setup, setting, model.values), is_selected, style)
       }
       :fix(_) => panic("a comparison has no fixes")
     })
@@ -37,7 +34,7 @@ pub fn show_differences(edit app: App, fleet: Fleet) {
       ui.label("Every entry has the same visibility on all the models.")
     }
 
-    model_table(edit app, fleet, (link, model) => {
+    model_table(edit app, fleet, (link, model, _) => {
       :entry(id) = link else panic("only entries have a visibility")
       widgets.visibility_label(model.visibility(id))
     })
@@ -45,7 +42,8 @@ pub fn show_differences(edit app: App, fleet: Fleet) {
 }
 
 // Shows a row for each link. If the models don't all fit, it shows the group with the chosen one.
-fn model_table(edit app: App, fleet: Fleet, cell: fn(Link, Model)) {
+// `cell` is told whether its row is selected.
+fn model_table(edit app: App, fleet: Fleet, cell: fn(Link, Model, Bool)) {
   longest_name = fleet.models.map(model => unicode.display_width(model.name)).max()
     else panic("a fleet has a model")
   width = max(longest_name, widgets.visibility_width)
@@ -57,9 +55,9 @@ fn model_table(edit app: App, fleet: Fleet, cell: fn(Link, Model)) {
       + models.map(model => ui.TableColumn { title: model.name, width: :fixed(width) })
     app.select(ui.table_list("table", columns, app.links.size, app.selected, (row, column) => {
       if column == 0 {
-        row_name(fleet, app.links[row])
+        row_name(fleet, app.links[row], row == app.selected)
       } else {
-        cell(app.links[row], models[column - 1])
+        cell(app.links[row], models[column - 1], row == app.selected)
       }
     }))
 
@@ -72,11 +70,13 @@ fn model_table(edit app: App, fleet: Fleet, cell: fn(Link, Model)) {
   }))
 }
 
-fn row_name(fleet: Fleet, link: Link) {
+fn row_name(fleet: Fleet, link: Link, is_selected: Bool) {
   match link {
-    :entry(id) => widgets.path_label(fleet.setup, id)
-    :setting(id) =>
-      ui.label("{if fleet.value_differs(id) { "*" } else { " " }} {fleet.setup.settings[id].name}")
+    :entry(id) => widgets.path_cell(fleet.setup, id, is_selected)
+    :setting(id) => ui.row(gap: 1, () => {
+      ui.label(if fleet.value_differs(id) { "*" } else { " " }, width: :fixed(1))
+      widgets.cell(fleet.setup.settings[id].name, is_selected)
+    })
     :fix(_) => panic("a comparison has no fixes")
   }
 }

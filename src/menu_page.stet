@@ -10,7 +10,7 @@ pub fn show(edit app: App, fleet: Fleet, menu: EntryId?) {
   setup = fleet.setup
   model = fleet.models[app.model]
   title = if menu is some(id) { setup.path(id) } else { "Setup" }
-  ui.panel(title, padding: (1, 0), () => {
+  widgets.page_panel(title, () => {
     if menu is some(id) and model.visibility(id) != :shown {
       visibility = model.visibility(id)
       ui.label(
@@ -21,7 +21,7 @@ pub fn show(edit app: App, fleet: Fleet, menu: EntryId?) {
 
     app.select(ui.list("entries", app.links.size, app.selected, row => {
       :entry(id) = app.links[row] else panic("a menu links only to entries")
-      entry_row(setup, model, id)
+      entry_row(setup, model, id, row == app.selected)
     }))
 
     hidden_count = setup.entries_in(menu).count(id => model.visibility(id) == :hidden)
@@ -39,7 +39,7 @@ pub fn show(edit app: App, fleet: Fleet, menu: EntryId?) {
   if ui.is_pressed(:char('h'), help: "hidden") { app.toggle_hidden(fleet) }
 }
 
-fn entry_row(setup: Setup, model: Model, id: EntryId) {
+fn entry_row(setup: Setup, model: Model, id: EntryId, is_selected: Bool) {
   entry = setup.entries[id]
   visibility = model.visibility(id)
   style = Style { dim: visibility is :grayed | :hidden, bold: entry.kind is :menu }
@@ -50,8 +50,8 @@ fn entry_row(setup: Setup, model: Model, id: EntryId) {
   }
 
   ui.row(gap: 1, () => {
-    ui.label(entry.title, style: style, width: :weighted(2))
-    ui.label(value, style: style, width: :fill)
+    widgets.cell(entry.title, is_selected, style, width: :weighted(2))
+    widgets.cell(value, is_selected, style)
     if visibility == :shown {
       ui.label("", width: :fixed(widgets.visibility_width))
     } else {

@@ -14,7 +14,7 @@ pub fn show(edit app: App, fleet: Fleet, query: Str) {
 
     ui.separator()
     app.select(ui.list("results", app.links.size, app.selected, takes_focus: false, row => {
-      result_row(fleet.setup, fleet.models[app.model], app.links[row])
+      result_row(fleet.setup, fleet.models[app.model], app.links[row], row == app.selected)
     }))
 
     ui.label(app.links.size.with_noun("match", "matches"), style: muted)
@@ -22,14 +22,14 @@ pub fn show(edit app: App, fleet: Fleet, query: Str) {
   })
 }
 
-fn result_row(setup: Setup, model: Model, link: Link) {
+fn result_row(setup: Setup, model: Model, link: Link, is_selected: Bool) {
   ui.row(gap: 1, () => match link {
     :entry(id) => {
-      widgets.path_label(setup, id)
+      widgets.path_cell(setup, id, is_selected)
       widgets.visibility_label(model.visibility(id))
     }
     :setting(id) => {
-      ui.label("{setup.settings[id].title} ({setup.settings[id].name})", width: :fill)
+      widgets.cell("{setup.settings[id].title} ({setup.settings[id].name})", is_selected)
       ui.label("in no menu", style: muted, width: :fixed(widgets.visibility_width))
     }
     :fix(_) => panic("a search finds only entries and settings")

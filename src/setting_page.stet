@@ -33,7 +33,7 @@ pub fn show(edit app: App, fleet: Fleet, id: SettingId) {
           if setting.source == :option(entry) { "Set by" } else { "Read by" },
           width: :fixed(7),
         )
-        widgets.path_label(setup, entry)
+        widgets.path_cell(setup, entry, row == app.selected)
         widgets.visibility_label(model.visibility(entry))
       })
     }))

@@ -1,4 +1,5 @@
 // Pieces of the screen that several pages use.
+import unicode
 import extra/term_ui as ui
 import extra/tui { Run, Style }
 import ./condition { Values }
@@ -22,15 +23,31 @@ pub fn visibility_label(visibility: Visibility) {
   ui.label(visibility.label, style: style_of(visibility), width: :fixed(visibility_width))
 }
 
-// The title comes before its menus, so that it isn't what gets cut off on a narrow screen.
-pub fn path_label(setup: Setup, id: EntryId) {
+// Text in a row of a list. It's cut to one line, except in the selected row, which has all of it.
+pub fn cell(text: Str, is_selected: Bool, style: Style = Style {}, width: ui.Length = :fill) {
+  ui.styled_text([Run { text, style }], wraps: is_selected, width: width)
+}
+
+// A cell with an entry's title and its menus. The title is first, so that it isn't what gets cut.
+pub fn path_cell(setup: Setup, id: EntryId, is_selected: Bool) {
   entry = setup.entries[id]
   menus = if entry.menu is some(menu) { "  {setup.path(menu)}" } else { "" }
   ui.styled_text(
     [Run { text: entry.title }, Run { text: menus, style: muted }],
-    wraps: false,
+    wraps: is_selected,
     width: :fill,
   )
+}
+
+// A panel that fills the page. A title that's too long for the border wraps inside it instead.
+pub fn page_panel(title: Str, children: fn()) {
+  ui.with_size((columns, _) => {
+    fits = unicode.display_width(title) <= columns - 4  // a corner and a space at each end
+    ui.panel(if fits { title } else { "" }, padding: (1, 0), () => {
+      if not fits { ui.text(title, style: strong) }
+      children()
+    })
+  })
 }
 
 // A missing value is shown as ?, which can't be mistaken for a choice.

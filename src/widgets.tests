@@ -40,6 +40,28 @@ test "two values that start alike are told apart in a comparison" {
   expect shown.shows("th_optane") and shown.shows("thout_optane")
 }
 
+test "a selected row that wraps is wholly in view, even at the foot of a list" {
+  menus = List.filled_by(30, at => "action \"{"long ".repeat(20)}end{at}.\"").join("\n")
+  var shown = screen.start(samples.fleet_of(menus, [("x", "")]))
+  shown.press(each("", "/"))
+  for row in 0..30 {
+    expect shown.shows("end{row}.")
+    shown.press(down)
+  }
+
+  for row in reverse 0..30 {
+    expect shown.shows("end{row}.")
+    shown.press(screen.up)
+  }
+}
+
+test "a menu's title is whole, whether or not it just fits the border" {
+  title = "{"a".repeat(each(60..77))} end"
+  var shown = screen.start(samples.fleet_of("menu \"{title}\"", [("x", "")]))
+  shown.press("\r")
+  expect shown.shows("a end")
+}
+
 // The rest of this file draws texts of any length, in which no word comes twice.
 
 type Length = Int where 1 <= it <= 6

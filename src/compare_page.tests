@@ -53,6 +53,18 @@ test "models that don't fit come into view when they're chosen" {
   expect narrow.shows("Models 3 to 3 of 3") and narrow.shows("* fast_boot ? boot_delay")
 }
 
+test "a long name for a model leaves room for the entries' titles" {
+  folder = "firmware/exports/2027-01-05/nightly-build-4471/consumer-notebooks"
+  (office, travel) = ("{folder}/office/settings.txt", "{folder}/travel/settings.txt")
+  var shown = screen.start(samples.fleet_of(samples.menus, [
+    (office, samples.office),
+    (travel, samples.travel),
+  ]))
+  shown.press("\td")
+  expect shown.shows("USB Boot Startup hidden")
+  expect shown.shows("travel/settings.txt") and shown.shows("2 of 2")
+}
+
 fn labels(world: World, entry: Int) -> List<Text> {
   numbers(0, model_count - 1).map(model => world.label(entry, model))
 }

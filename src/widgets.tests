@@ -67,7 +67,7 @@ test "a menu's title is whole, whether or not it just fits the border" {
 type Length = Int where 1 <= it <= 6
 type Columns = Int where 60 <= it <= 100
 
-data Lengths { depth: Length, title: Length, value: Length }
+data Lengths { depth: Length, title: Length, value: Length, model_name: Length }
 
 fn phrase(tag: Str, length: Int) -> Text { List.filled_by(length, at => "W{tag}{at}").join(" ") }
 
@@ -84,7 +84,8 @@ fn Lengths.fleet(self) -> Fleet {
 
   menus.add("{" ".repeat(@depth)}option deep \"{phrase("o", 3 * @title)}\": {showing}\n")
   (on_a, on_b) = ("{setting} = {hiding}\ndeep = {showing}", "{setting} = {showing}")
-  samples.fleet_of(menus, [("a", on_a), ("b", on_b)])
+  (a, b) = (phrase("a", 4 * @model_name), phrase("b", 4 * @model_name))
+  samples.fleet_of(menus, [(a, on_a), (b, on_b)])
 }
 
 fn Screen.drawn_words(self) -> List<Text> {
@@ -111,10 +112,14 @@ test "all that a page has on a vast screen can be read on a small one" (
 ) {
   fleet = lengths.fleet()
   for keys in ["/deep", "/lock", "/deep\rm", "/deep\rc", "d"] {
-    var vast = screen.start(fleet, (500, 40)), small = screen.start(fleet, (columns, 24))
+    var vast = screen.start(fleet, (800, 40)), seen = Set<Text>()
     vast.press(keys)
-    small.press(keys)
-    seen = small.read_through()
+    for model in 0..fleet.models.size {
+      var small = screen.start(fleet, (columns, 24))
+      small.press(keys + "\t".repeat(model))
+      seen.add_all(small.read_through())
+    }
+
     expect vast.drawn_words().filter(word => not seen.has(word)) == []
   }
 }

@@ -46,8 +46,8 @@ pub fn show_differences(edit app: App, fleet: Fleet) {
 fn model_table(edit app: App, fleet: Fleet, cell: fn(Link, Model, Bool)) {
   longest_name = fleet.models.map(model => unicode.display_width(model.name)).max()
     else panic("a fleet has a model")
-  width = max(longest_name, widgets.visibility_width)
   ui.with_size((room, _) => ui.column(height: :fill, () => {
+    width = max(min(longest_name, room - name_width - 2), widgets.visibility_width)
     group_size = max((room - name_width) / (width + 2), 1)
     first = Int(app.model) / group_size * group_size
     models = fleet.models[first..].first_items(group_size)

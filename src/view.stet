@@ -1,7 +1,7 @@
 // The frame around every page: the models at the top, and the keys at the bottom.
 import unicode
 import extra/term_ui as ui
-import extra/tui { Style }
+import extra/tui { Run, Style }
 import ./app { App }
 import ./compare_page
 import ./entry_page
@@ -61,14 +61,15 @@ fn letter_keys(edit app: App, fleet: Fleet) {
   if ui.is_pressed(:char('q'), help: "quit") { ui.quit() }
 }
 
-// Names all the models if there's room, and otherwise just the chosen one.
+// Names all the models if there's room, and otherwise just the chosen one, in full.
 fn model_bar(app: App, fleet: Fleet) {
   ui.row(gap: 1, () => {
     ui.label("Model:")
-    ui.with_size(height: :fixed(1), (columns, _) => ui.row(() => {
+    ui.with_size(height: :fit, (columns, _) => ui.row(() => {
       if fleet.models.sum(model => unicode.display_width(model.name) + 2) > columns {
-        ui.label("[{fleet.models[app.model].name}]", style: chosen_model)
-        ui.label(" {Int(app.model) + 1} of {fleet.models.size}")
+        name = Run { text: "[{fleet.models[app.model].name}]", style: chosen_model }
+        place = Run { text: " {Int(app.model) + 1} of {fleet.models.size}" }
+        ui.styled_text([name, place], width: :fill)
         return
       }
 

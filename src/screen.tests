@@ -60,6 +60,17 @@ pub fn Screen.marked_lines(self) -> List<Text> {
 // The text may wrap from one line to the next.
 pub fn Screen.shows(self, text: Str) -> Bool { @lines().join(" ").contains(text) }
 
+// Presses PgDn until nothing moves, and returns all that was shown on the way.
+pub fn Screen.scroll_through(edit self) -> Text {
+  var screens: List<Text> = [@lines().join(" ")]
+  loop {
+    before = @frame.text()
+    @press("\x1b[6~")
+    if @frame.text() == before { return screens.join(" ") }
+    screens.push(@lines().join(" "))
+  }
+}
+
 fn tidy(text: Str) -> List<Text> {
   text
     .replace("│", " ")

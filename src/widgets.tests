@@ -28,6 +28,30 @@ test "two options with one title are told apart by their menus, however deep" {
   expect among_root_ports("{start}{down}{end}").shows("Settings 2")
 }
 
+test "an explanation says which option it's about, however deep" {
+  expect among_root_ports("/aspm{down}\r").shows("Root Port Settings 2 > ASPM Support")
+}
+
+test "a long help text can be read to its end, and doesn't crowd out the conditions" {
+  menus = "action \"Thing\"\n help \"{"Some help. ".repeat(50)}The end.\"\n hide if true"
+  var shown = screen.start(samples.fleet_of(menus, [("x", "")]), (80, each(12, 24)))
+  shown.press("/thing\r")
+  expect shown.shows("hide if true")
+  expect shown.scroll_through().contains("The end.")
+}
+
+test "a setting's page has all of its choices, and its value on each of 30 models" {
+  choices = List.filled_by(30, at => "choice{at}")
+  names = List.filled_by(30, at => "notebook-gen{at}")
+  saved = choices.map(choice => "v = {choice}")
+  menus = "variable v \"Variable\": {choices.join(", ")}\naction \"A\""
+  models = List.filled_by(30, at => (names[at][..], saved[at][..]))
+  var shown = screen.start(samples.fleet_of(menus, models))
+  shown.press("/variable\r")
+  seen = shown.scroll_through()
+  expect seen.contains("choice28, choice29") and seen.contains("notebook-gen29 choice29")
+}
+
 test "two values that start alike are told apart in a comparison" {
   menus = """
     option sata "SATA Mode": rst_premium_with_optane, rst_premium_without_optane

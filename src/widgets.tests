@@ -91,7 +91,7 @@ test "a menu's title is whole, whether or not it just fits the border" {
 type Length = Int where 1 <= it <= 6
 type Columns = Int where 60 <= it <= 100
 
-data Lengths { depth: Length, title: Length, value: Length, model_name: Length }
+data Lengths { depth: Length, title: Length, value: Length, help: Length, model_name: Length }
 
 fn phrase(tag: Str, length: Int) -> Text { List.filled_by(length, at => "W{tag}{at}").join(" ") }
 
@@ -107,26 +107,28 @@ fn Lengths.fleet(self) -> Fleet {
   }
 
   menus.add("{" ".repeat(@depth)}option deep \"{phrase("o", 3 * @title)}\": {showing}\n")
+  menus.add("{" ".repeat(@depth)} help \"{phrase("h", 20 * @help)}\"\n")
   (on_a, on_b) = ("{setting} = {hiding}\ndeep = {showing}", "{setting} = {showing}")
   (a, b) = (phrase("a", 4 * @model_name), phrase("b", 4 * @model_name))
   samples.fleet_of(menus, [(a, on_a), (b, on_b)])
 }
 
-fn Screen.drawn_words(self) -> List<Text> {
-  @lines().join(" ").split_in(ascii_set(" \",.[]")).filter_map(word => {
+fn words_in(text: Str) -> List<Text> {
+  text.split_in(ascii_set(" \",.[]")).filter_map(word => {
     if word.starts_with("W") { copy word } else { none }
   })
 }
 
-// Selects each row in turn, and returns the words that came into view.
+// Selects each row in turn, scrolls to the end, and returns the words that came into view.
 fn Screen.read_through(edit self) -> Set<Text> {
   var seen = Set<Text>()
   for _ in 0..max(@app.links.size, 1) {
     expect not @highlighted().join("").contains("…")
-    seen.extend(@drawn_words())
+    seen.extend(words_in(@lines().join(" ")))
     @press(down)
   }
 
+  seen.extend(words_in(@scroll_through()))
   seen
 }
 
@@ -135,7 +137,7 @@ test "all that a page has on a vast screen can be read on a small one" (
   columns: Columns,
 ) {
   fleet = lengths.fleet()
-  for keys in ["/deep", "/lock", "/deep\rm", "/deep\rc", "d"] {
+  for keys in ["/deep", "/lock", "/deep\r", "/lock\r", "/deep\rm", "/deep\rc", "d"] {
     var vast = screen.start(fleet, (800, 40)), seen = Set<Text>()
     vast.press(keys)
     for model in 0..fleet.models.size {
@@ -144,6 +146,6 @@ test "all that a page has on a vast screen can be read on a small one" (
       seen.add_all(small.read_through())
     }
 
-    expect vast.drawn_words().filter(word => not seen.has(word)) == []
+    expect words_in(vast.scroll_through()).filter(word => not seen.has(word)) == []
   }
 }

@@ -18,7 +18,7 @@ USB Boot has vanished on travel-13. Press Tab to choose that model, type `/usb` 
 | `h` | In a menu, list its hidden entries too |
 | `e` | In a menu, explain the selected entry, even if it's a menu |
 | Backspace | In a menu, go up to the one around it |
-| PgUp, PgDn | In an explanation, scroll the conditions |
+| PgUp, PgDn | Scroll an explanation, or a setting's values if they don't fit. Elsewhere, move through the rows |
 | `m` | Go to the entry's place in the menus |
 | `c` | Compare the entry, and the settings that it depends on, across models |
 | `d` | List every entry whose visibility differs between models |

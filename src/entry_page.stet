@@ -12,25 +12,11 @@ import ./widgets { muted, strong }
 pub fn show(edit app: App, fleet: Fleet, id: EntryId) {
   setup = fleet.setup
   model = fleet.models[app.model]
-  ui.column(height: :at_most(8), padding: (1, 0), () => {
-    ui.label(setup.path(id), style: strong)
-    ui.text(explanation.summary(setup, id, model), style: widgets.style_of(model.visibility(id)))
-    if model.visibility(id) != :shown {
-      ui.text(
-        explanation.fix_count_text(model.visibility(id), app.links.count(link => link is :fix(_)))
-      )
-    }
-
-    if not setup.entries[id].help.is_empty() { ui.text(setup.entries[id].help, style: muted) }
-  })
-
   ui.with_size((_, room) => ui.column(height: :fill, () => {
-    ui.panel("Conditions (PgUp and PgDn scroll)", padding: (1, 0), () => ui.with_size((_, rows) => {
-      // The name makes the scrolling start afresh for another entry or model.
-      ui.component("{Int(id)} on {Int(app.model)}", () => {
-        conditions(setup, id, model)
-        scroll_keys(rows)
-      })
+    // The name makes the scrolling start afresh for another entry or model.
+    ui.component("{Int(id)} on {Int(app.model)}", () => ui.with_size((_, rows) => {
+      details(setup, id, model, app.links.count(link => link is :fix(_)))
+      widgets.scroll_keys("details", rows)
     }))
 
     if app.links.is_empty() { return }
@@ -40,20 +26,6 @@ pub fn show(edit app: App, fleet: Fleet, id: EntryId) {
       }))
     })
   }))
-}
-
-// Takes Page Up and Page Down from the list that has the focus, to scroll a panel of this height.
-fn scroll_keys(rows: Size) {
-  step = max(rows - 1, 1)
-  ui.intercept_keys(event => {
-    match event {
-      :key(:page_up, _) => ui.scroll_by("conditions", -step)
-      :key(:page_down, _) => ui.scroll_by("conditions", step)
-      else => return false
-    }
-
-    true
-  })
 }
 
 fn link_row(setup: Setup, id: EntryId, model: Model, link: Link) {
@@ -72,33 +44,60 @@ fn link_row(setup: Setup, id: EntryId, model: Model, link: Link) {
   })
 }
 
-// Lists the entry's rules and its menus'. Those that are responsible come first.
-fn conditions(setup: Setup, id: EntryId, model: Model) {
+// Scrolls through the heading, the entry's rules and its menus', and the help text. The rules that
+// are responsible come first.
+fn details(setup: Setup, id: EntryId, model: Model, fix_count: Size) {
   causing_lines = Set.of(visibility.causes(setup, id, model.values).map(cause => cause.rule.line))
   rules =
     visibility.rules_on_trail(setup, id).sorted_by(cause => not causing_lines.has(cause.rule.line))
-  if rules.is_empty() { ui.label("None.", style: muted) }
-
-  ui.scroll_list("conditions", rules.size, takes_focus: false, row => {
-    Cause { owner, rule } = rules[row]
-    deciding_style = if causing_lines.has(rule.line) {
-      Style { ..widgets.style_of(model.visibility(id)), reverse: true }
-    } else {
-      Style { underline: true }
-    }
-
-    whose = if owner == id { "Its own" } else { "Of the menu \"{setup.entries[owner].title}\"" }
-    ui.styled_text([
-      Run { text: "{whose}, line {rule.line}: " },
-      Run { text: truth_word(rule.condition.truth(model.values)), style: strong },
-    ])
-    ui.column(padding: (2, 0), () => {
-      ui.styled_text(marked_rule(rule, model.values, deciding_style))
-      read = rule.condition.settings()
-      if not read.is_empty() {
-        ui.text("with {widgets.assignments(setup, read, model.values)}", style: muted)
+  ui.scroll_list("details", rules.size + 2, takes_focus: false, row => {
+    ui.column(padding: (1, 0), () => {
+      if row == 0 {
+        heading(setup, id, model, fix_count)
+        if not rules.is_empty() { section_title("Conditions (PgUp and PgDn scroll)") }
+      } else if rules.get(row - 1) is some(cause) {
+        rule_rows(setup, id, model, cause, causing_lines.has(cause.rule.line))
+      } else if not setup.entries[id].help.is_empty() {
+        section_title("Help")
+        ui.text(setup.entries[id].help, style: muted)
       }
     })
+  })
+}
+
+fn heading(setup: Setup, id: EntryId, model: Model, fix_count: Size) {
+  state = model.visibility(id)
+  ui.text(setup.path(id), style: strong)
+  ui.text(explanation.summary(setup, id, model), style: widgets.style_of(state))
+  if state != :shown { ui.text(explanation.fix_count_text(state, fix_count)) }
+}
+
+fn section_title(title: Str) {
+  ui.row(gap: 1, () => {
+    ui.label(title, style: strong)
+    ui.column(width: :fill, () => ui.separator())
+  })
+}
+
+fn rule_rows(setup: Setup, id: EntryId, model: Model, cause: Cause, is_responsible: Bool) {
+  Cause { owner, rule } = cause
+  deciding_style = if is_responsible {
+    Style { ..widgets.style_of(model.visibility(id)), reverse: true }
+  } else {
+    Style { underline: true }
+  }
+
+  whose = if owner == id { "Its own" } else { "Of the menu \"{setup.entries[owner].title}\"" }
+  ui.styled_text([
+    Run { text: "{whose}, line {rule.line}: " },
+    Run { text: truth_word(rule.condition.truth(model.values)), style: strong },
+  ])
+  ui.column(padding: (2, 0), () => {
+    ui.styled_text(marked_rule(rule, model.values, deciding_style))
+    read = rule.condition.settings()
+    if not read.is_empty() {
+      ui.text("with {widgets.assignments(setup, read, model.values)}", style: muted)
+    }
   })
 }
 

@@ -2,17 +2,32 @@
 import extra/term_ui as ui
 import ./app { App }
 import ./explanation
-import ./fleet { Fleet }
+import ./fleet { Fleet, Model }
 import ./setup { SettingId }
 import ./widgets { muted, strong }
 
 pub fn show(edit app: App, fleet: Fleet, id: SettingId) {
+  ui.with_size((_, room) => ui.column(height: :fill, () => {
+    // The name makes the scrolling start afresh for another setting or model.
+    ui.component("{Int(id)} on {Int(app.model)}", () => ui.with_size(height: :fit, (_, rows) => {
+      ui.scroll("details", takes_focus: false, height: :at_most(room / 2), () => {
+        details(fleet, id, fleet.models[app.model])
+      })
+
+      // While the text has room to spare, PgUp and PgDn are left to the list.
+      if rows >= room / 2 { widgets.scroll_keys("details", rows) }
+    }))
+
+    where_used(edit app, fleet, id)
+  }))
+}
+
+fn details(fleet: Fleet, id: SettingId, model: Model) {
   setup = fleet.setup
-  model = fleet.models[app.model]
   setting = setup.settings[id]
   on_each = fleet.models.map(other => "{other.name} {widgets.value_text(setup, id, other.values)}")
-  ui.column(height: :at_most(8), padding: (1, 0), () => {
-    ui.label("{setting.title} ({setting.name})", style: strong)
+  ui.column(padding: (1, 0), () => {
+    ui.text("{setting.title} ({setting.name})", style: strong)
     value = if model.values.has(id) {
       widgets.value_text(setup, id, model.values)
     } else {
@@ -20,10 +35,15 @@ pub fn show(edit app: App, fleet: Fleet, id: SettingId) {
     }
 
     ui.text("On {model.name} it's {value} ({explanation.whereabouts(setup, id, model)}).")
-    ui.label("Values: {setting.domain.describe()}", style: muted)
+    ui.text("Values: {setting.domain.describe()}", style: muted)
     ui.text("By model: {on_each.join(", ")}", style: muted)
   })
+}
 
+fn where_used(edit app: App, fleet: Fleet, id: SettingId) {
+  setup = fleet.setup
+  model = fleet.models[app.model]
+  setting = setup.settings[id]
   ui.panel("Where it's used", padding: (1, 0), () => {
     if app.links.is_empty() { ui.label("No condition reads it.", style: muted) }
     app.select(ui.list("uses", app.links.size, app.selected, row => {

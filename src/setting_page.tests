@@ -1,4 +1,5 @@
 import ./plain_model { World, entry_count, numbers, setting_count }
+import ./samples
 import ./screen { after, down, escape }
 import ./setup { SettingId }
 
@@ -30,6 +31,13 @@ test "an explanation leads to the menu responsible" {
 
 test "a fact has a page too" {
   expect after("{pxe_boot}\t\r").shows("On prototype it's absent (a fact of the hardware).")
+}
+
+test "PgDn moves through a setting's readers, if the text above them fits" {
+  menus = "variable v \"Variable\": a, b\n" + "action \"A\"\n hide if v == a\n".repeat(50)
+  var shown = screen.start(samples.fleet_of(menus, [("x", "")]))
+  shown.press("/variable\r\x1b[6~")
+  expect shown.app.selected > 10
 }
 
 test "m goes to the subject's place in the menus, even if it's hidden" {

@@ -50,6 +50,21 @@ pub fn page_panel(title: Str, children: fn()) {
   })
 }
 
+// Takes Page Up and Page Down from the list that has the focus, to scroll the text with this name
+// and height.
+pub fn scroll_keys(name: Str, rows: Size) {
+  step = max(rows - 1, 1)
+  ui.intercept_keys(event => {
+    match event {
+      :key(:page_up, _) => ui.scroll_by(name, -step)
+      :key(:page_down, _) => ui.scroll_by(name, step)
+      else => return false
+    }
+
+    true
+  })
+}
+
 // A missing value is shown as ?, which can't be mistaken for a choice.
 pub fn value_text(setup: Setup, id: SettingId, values: Values) -> Text {
   value = values.get(id) else return "?"

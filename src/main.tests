@@ -63,6 +63,13 @@ test "a mistake is reported with its file and line" {
   expect Log.lines == ["setup-options: travel.txt:2: `logo` has to be one of off, on"]
 }
 
+test "a byte that isn't UTF-8 is reported with its line" {
+  run_as_written()
+  Fs.files["menus.txt"] = concat(["menu \"Fan\"\n  action \"Start at 60 ", [0xb0], "C\""])
+  expect main() == 1
+  expect Log.lines == ["setup-options: menus.txt:2: this line isn't UTF-8 text"]
+}
+
 test "a file that's missing is reported" {
   run_as_written()
   Env.arguments = ["menus.txt", "nowhere.txt"]

@@ -70,6 +70,28 @@ test "a byte that isn't UTF-8 is reported with its line" {
   expect Log.lines == ["setup-options: menus.txt:2: this line isn't UTF-8 text"]
 }
 
+test "whatever bytes a file is refused for, it's told which line has them" (
+  noise: List<u8>,
+  place: u8,
+  is_comment: Bool,
+) {
+  run_as_written()
+  (name, text) = each(("menus.txt", samples.menus), ("travel.txt", samples.travel))
+  lines = text.lines()
+  at = place % (lines.size + 1)
+  line = concat([if is_comment { "#" } else { "!" }, noise.filter(byte => byte != '\n')])
+  before = lines[..at].map(kept => "{kept}\n").join("")
+  Fs.files[name] = concat([before, line, "\n", lines[at..].join("\n")])
+
+  options = cli.read<Options>("setup-options")
+  _ = load(options) catch e {
+    expect e.message.starts_with("{name}:{at + 1}: ")
+    return
+  }
+
+  expect is_comment and line.utf8() is not none
+}
+
 test "a file that's missing is reported" {
   run_as_written()
   Env.arguments = ["menus.txt", "nowhere.txt"]

@@ -34,8 +34,8 @@ type LoadFailure { message: Text }
 const time_to_stop = 5s
 
 fn read_file<T: Owned>(file: cli.File, parse: fn(Str) -> T fails Mistake) -> T {
-  text = io.read_text(file.path()) catch e { fail LoadFailure { message: "{e.unquoted()}" } }
-  parse(text) catch e {
+  bytes = io.read(file.path()) catch e { fail LoadFailure { message: "{e.unquoted()}" } }
+  parse(source_lines.decode(bytes)) catch e {
     fail LoadFailure { message: "{file.text()}:{e.line}: {e.message}" }
   }
 }

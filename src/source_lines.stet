@@ -4,6 +4,15 @@ import scan { Scanner }
 // Something that's wrong in a file.
 pub data Mistake { line: Int, message: Text }
 
+// Returns a file's bytes as text.
+pub fn decode(bytes: [u8]) -> Str {
+  if bytes.utf8() is some(text) { return text }
+
+  index = bytes.split('\n').list().find_where(line => line.utf8() is none)
+    else panic("lines of UTF-8 join into UTF-8")
+  fail Mistake { line: index + 1, message: "this line isn't UTF-8 text" }
+}
+
 // Calls `read_line` with the number of each line that has more than a comment, and a scanner at the
 // start of that line.
 pub fn for_each(text: Str, read_line: fn(Int, edit Scanner) fails scan.ParseError) {

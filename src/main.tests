@@ -56,6 +56,16 @@ test "a model is named after its file, or its path if two are alike" {
     == ["new/office.txt", "travel", "old/office.txt"]
 }
 
+test "a backup isn't given the name of the file that it's a backup of" {
+  run_as_written()
+  Fs.files["old/travel.txt"] = copy samples.prototype.bytes
+  Fs.files["travel.txt.bak"] = copy samples.office.bytes
+  Env.arguments = ["menus.txt", "travel.txt", "old/travel.txt", "travel.txt.bak"]
+  fleet = load(cli.read<Options>("setup-options"))
+  expect fleet.models.map(model => copy model.name)
+    == ["travel.txt", "old/travel.txt", "travel.txt.bak"]
+}
+
 test "a mistake is reported with its file and line" {
   run_as_written()
   Fs.files["travel.txt"] = copy "lan = fitted\nlogo = maybe".bytes

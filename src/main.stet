@@ -40,19 +40,32 @@ fn read_file<T: Owned>(file: cli.File, parse: fn(Str) -> T fails Mistake) -> T {
   }
 }
 
-fn file_stem(file: cli.File) -> Text {
-  (folder, name) = file.text().cut_last('/')
+fn file_stem(path: Str) -> Text {
+  (folder, name) = path.cut_last('/')
   whole = name else folder
   (stem, _) = whole.cut_last('.')
   if stem.is_empty() { whole } else { stem }
 }
 
+// Names a model after its file, or by its whole path if that would be ambiguous.
+fn model_name(path: Text, all_paths: [Text]) -> Text {
+  stem = file_stem(path)
+  is_ambiguous = all_paths.any(other => other != path and file_stem(other) == stem)
+  if is_ambiguous { path } else { stem }
+}
+
+// What's said of one model can't be taken to be about another.
+pub proof fn names_differ(a: Text, b: Text, all_paths: [Text]) {
+  require a != b, all_paths.has(a), all_paths.has(b)
+  claim model_name(a, all_paths) != model_name(b, all_paths)
+}
+
 fn load(options: Options) -> Fleet {
   setup = read_file(options.menus, text => description.parse(text))
-  stems = options.models.map(file => file_stem(file))
+  paths = options.models.map(file => copy file.text())
   var saved = List<(Text, Values)>()
   for at, file in options.models {
-    name: Str = if stems.count(stem => stem == stems[at]) == 1 { stems[at] } else { file.text() }
+    name = model_name(paths[at], paths)
     saved.push((name, read_file(file, text => saved_settings.parse(text, setup))))
   }
 

@@ -24,6 +24,6 @@
 - A row that's too long for the screen is cut, except the selected one, which wraps.
 - Saved settings are refused if they name a setting that isn't described, give one twice, or give a value that it doesn't allow.
 - Files are UTF-8, even in comments. Lines end with LF or CR LF. A CR in the middle of a line is refused, even in a comment.
-- Models whose files have the same name are named by their paths.
+- Models whose files have the same name are named by their paths. So is one whose name would be another's path, as with `a.txt.bak` beside `a.txt`.
 - Parentheses and `not` nest at most 500 deep.
 - The exit code is 1 for a bad file or no terminal, 2 for a bad command line, and 130 after Ctrl-C.

@@ -50,7 +50,8 @@ fn file_stem(path: Str) -> Text {
 // Names a model after its file, or by its whole path if that would be ambiguous.
 fn model_name(path: Text, all_paths: [Text]) -> Text {
   stem = file_stem(path)
-  is_ambiguous = all_paths.any(other => other != path and file_stem(other) == stem)
+  is_ambiguous =
+    all_paths.any(other => other != path and (file_stem(other) == stem or other == stem))
   if is_ambiguous { path } else { stem }
 }
 

@@ -29,6 +29,17 @@ test "letters that are keys elsewhere are typed into the query" {
   expect shown.shows("qmhe/") and shown.shows("0 matches") and not shown.session.has_quit()
 }
 
+test "a query that's pasted from a report finds its option, whichever spaces it has" {
+  expect after("/USB{each("\u{a0}", "\u{202f}", "\u{3000}")}Boot").shows("1 match")
+}
+
+test "an accent matches whether it's stored as one character or two" {
+  spellings = ["\u{c9}cran", "E\u{301}cran"]
+  var shown = screen.start(samples.fleet_of("action \"{each(spellings)}\"", [("x", "")]))
+  shown.press("/{each(spellings)}")
+  expect shown.shows("1 match")
+}
+
 // A plain model of the search. No spelling is part of another word, so the model compares words
 // and never looks at text. Only the first three can be in a name.
 table Word | written: Str | capitals: Str | piece: Str {

@@ -19,7 +19,7 @@
 - Supplying a missing value counts as a single change. A change that leaves the entry "may be hidden" isn't a fix.
 - Every choice that works is offered. For a number, only the working value nearest the saved one is offered, the lower on a tie, or the lowest if the value is missing.
 - In an explanation, the conditions responsible come first, with their deciding parts in reverse video. The deciding parts of the other conditions are underlined.
-- A search needs every word, in any case. Matches in an entry's title or name come first, then those that need its help text or its menus' titles, and then facts and variables.
+- A search needs every word, in any case. Any kind of space separates words, and an accent has to match but may be encoded either way. Matches in an entry's title or name come first, then those that need its help text or its menus' titles, and then facts and variables.
 - A hidden or grayed-out menu can be entered here, and says that it is. Going to a hidden entry's place in the menus turns on the listing of hidden entries.
 - A row that's too long for the screen is cut, except the selected one, which wraps.
 - Saved settings are refused if they name a setting that isn't described, give one twice, or give a value that it doesn't allow.

@@ -1,5 +1,6 @@
 // Reads a description of the setup menus. README.md has its format.
 import scan { Scanner }
+import unicode
 import ./condition_parser { Scope, keywords, word_bytes }
 import ./setup {
   Domain, Effect, Entry, EntryId, Kind, Rule, Setting, SettingId, Setup, Source, parse_number,
@@ -172,7 +173,8 @@ fn read_domain(edit input: Scanner) -> Domain {
   }
 }
 
-// Reads text in double quotes, in which \" stands for a quote.
+// Reads text in double quotes, in which \" stands for a quote. It's kept in NFC, as a search's
+// query is, so that it doesn't matter how an accent was encoded.
 fn read_quoted(edit input: Scanner) -> Text {
   if not input.eat_token(`"`) { fail input.error("expected text in double quotes") }
 
@@ -183,5 +185,5 @@ fn read_quoted(edit input: Scanner) -> Text {
   }
 
   if text.is_blank() { fail input.error("there's nothing between the quotes") }
-  text
+  unicode.nfc(text)
 }

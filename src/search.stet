@@ -72,7 +72,10 @@ pub fn settings_outside_menus(setup: Setup, query: Str) -> List<SettingId> {
   found
 }
 
-fn words_of(query: Str) -> List<Text> { unicode.fold_full(query).words().map(word => copy word) }
+fn words_of(query: Str) -> List<Text> {
+  folded_query = unicode.fold_full(unicode.nfc(query))
+  unicode.words(folded_query).map(word => copy word)
+}
 
 fn has_all(text: Str, words: [Text]) -> Bool {
   claim result == has_words(text, words)

@@ -47,6 +47,8 @@ fn link_row(setup: Setup, id: EntryId, model: Model, link: Link) {
 // Scrolls through the heading, the entry's rules and its menus', and the help text. The rules that
 // are responsible come first.
 fn details(setup: Setup, id: EntryId, model: Model, fix_count: Size) {
+  proved require model.is_for(setup)
+
   causing_lines = Set.of(visibility.causes(setup, id, model.values).map(cause => cause.rule.line))
   rules =
     visibility.rules_on_trail(setup, id).sorted_by(cause => not causing_lines.has(cause.rule.line))
@@ -66,6 +68,8 @@ fn details(setup: Setup, id: EntryId, model: Model, fix_count: Size) {
 }
 
 fn heading(setup: Setup, id: EntryId, model: Model, fix_count: Size) {
+  proved require model.is_for(setup)
+
   state = model.visibility(id)
   ui.text(setup.path(id), style: strong)
   ui.text(explanation.summary(setup, id, model), style: widgets.style_of(state))

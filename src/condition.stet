@@ -24,6 +24,12 @@ pub table Truth.negated(self) -> Truth {
   :unknown => :unknown
 }
 
+// The code and `meaning` share that table, so it needs its own claim: `not` changes every answer
+// but unknown, and a second `not` changes it back.
+claim every truth: Truth {
+  (truth.negated() == truth) == (truth == :unknown) and truth.negated().negated() == truth
+}
+
 pub fn Operand.value(self, values: Values) -> Int? {
   match self {
     :setting(id) => try values.get(id)

@@ -25,7 +25,7 @@ USB Boot has vanished on travel-13. Press Tab to choose that model, type `/usb` 
 | `q`, Ctrl-C | Quit. In a search, `q` is just a letter |
 
 ## The files
-A description nests by indenting with spaces. `#` starts a comment.
+Files are UTF-8. A description nests by indenting with spaces. `#` starts a comment.
 
     fact lan "Wired network port": absent, fitted     # hardware, which no fix can change
     variable oem "Maker's menus": locked, unlocked    # saved, but in no menu
@@ -53,7 +53,7 @@ A model is named after its file, which has a line for each saved value. One that
 These hold for any menus and values, once they've been read, and for each call that returns.
 
 **Visibility**
-- A comparison means what its sign says, and is unknown just when one of its values is missing. A condition with an unknown part is unknown unless its other parts settle it.
+- A comparison means what its sign says, and is unknown just when one of its values is missing. `not` swaps true and false. A condition with an unknown part is unknown unless its other parts settle it.
 - An entry is called hidden just when a hiding condition holds on it or on a menu around it, and "may be hidden" when none holds but one is unknown. The same goes for graying out an entry that's sure not to be hidden. The visibilities that are stored for each model are these.
 - What's called hidden, or sure not to be, stays so whatever the missing values turn out to be.
 
@@ -66,22 +66,25 @@ These hold for any menus and values, once they've been read, and for each call t
 
 **Fixes**
 - Every fix sets one setting that isn't hardware to a value that it allows. Afterward nothing hides the entry, whatever the missing values are. A fix for a grayed-out entry enables it, and every fix records exactly the visibility that the entry then has.
-- If a single change would do, one is offered: every choice that works, and for a number, the nearest that works. This needs fewer than four billion saved values, each of them one that its setting allows. The reader of saved settings is proved to accept only allowed values.
+- If a single change would do, one is offered: every choice that works, and for a number, the nearest that works. This needs fewer than four billion saved values, each of them one that its setting allows. The reader of saved settings is proved to accept only allowed values. That the allowed values are just the listed choices, or the numbers in the range, is only tested.
 
 **Lists**
-- A search lists an entry whose title has every word of the query, in any case, whether or not it's hidden. Splitting the query into words, and folding its case, are only tested.
+- A search lists an entry whose title has every word of the query, in any case, whether or not it's hidden. Splitting the query into words, folding its case, and matching accents that are encoded differently are only tested.
 - `d` lists an entry just when two models give it different visibilities. A setting counts as differing just when two models disagree on it.
 - A menu lists just its own entries, without the hidden ones unless they're asked for.
 - After every move, the rows of a menu, a search, an explanation and `d` are those for the present page and model.
 
-The compiler also checks that the program only reads files.
+Two different paths never give their models the same name. The compiler also checks that the program only reads files.
 
 ## What's only tested
 The proofs start after the files are read, and stop before anything is drawn. Most of the rest is compared with a plain model, src/plain_model.tests, on generated setups with five entries, four settings and three models. Those have facts, options, negative numbers and missing values. They're written out as files, and the tests press keys and read the screen.
 - Against that model: that the files are read as they're meant, the whole sentence, which text is in reverse video or underlined, the order of the conditions, the wording of the fixes, that only one number is offered for a setting, the page that each row of an explanation opens, and the rows of a menu, a setting, a comparison and `d`.
 - Against a model of its own: a search by names, help texts and menus' titles, for facts, and the order of the matches.
 - On every condition of four parts, apart from mirror images: that a part is highlighted just if some answer depends on it.
-- By examples: the mistakes in files and their lines, the models' names, scrolling, wrapping, the other keys and the exit codes. Random keys at random sizes cause no panic.
+- On generated texts of many lengths: that every word a page has on a vast screen can be read on one of 24 rows and 60 to 100 columns, by selecting rows, scrolling and switching model.
+- On generated bytes: that a bad line in either kind of file is reported with its number.
+- On every two moves from three pages: that a new page or model doesn't inherit the last one's scrolling.
+- By examples: the wording of the mistakes in files, the models' names, the other keys and the exit codes. Random keys at random sizes cause no panic.
 - Size: the built program is run on 20,000 options and 30 models.
 
 It's checked at run time that each entry comes after its menu, and that there's a model. So are indexes and arithmetic, and it isn't proved that none of those checks can fail.

@@ -3,6 +3,7 @@ import sockets { FakeSignals }
 import system { FakeDisk, FakeEnv, FakeLog, FakeStdin, FakeStdout }
 import unix { FakeTerminal }
 import ./samples
+import ./screen
 
 fn disk_with_examples() -> FakeDisk {
   var disk = FakeDisk.new()
@@ -112,4 +113,57 @@ test "at least one model is needed" {
   run_as_written()
   Env.arguments = ["menus.txt"]
   expect main() == 2
+}
+
+const export_folder = "exports/2027-01/bios-1.21"
+
+fn give_exports(travel: Str) {
+  Env.arguments = ["menus.txt"]
+  for (model, text) in [
+    ("office-14", samples.office),
+    ("travel-13", travel),
+    ("prototype", samples.prototype),
+  ] {
+    path = "{export_folder}/{model}/settings.txt"
+    Fs.files[path] = copy text.bytes
+    Env.arguments.push(path)
+  }
+}
+
+test "models that are kept one to a folder are compared side by side" {
+  run_as_written()
+  give_exports(samples.travel)
+  var shown = screen.start(load(cli.read<Options>("setup-options")), (80, 24))
+  shown.press("/usb\rc")
+  expect shown.shows("office-14 travel-13 prototype USB Boot Startup shown hidden may be hidden")
+}
+
+test "a mistake is reported with the whole path, however short the model's name" {
+  run_as_written()
+  give_exports("lan = maybe")
+  expect main() == 1
+  expect Log.lines == [
+    "setup-options: {export_folder}/travel-13/settings.txt:1: `lan` has to be one of absent, fitted",
+  ]
+}
+
+// Loads a model from each path, and returns their names.
+fn loaded_names(paths: [Text]) -> List<Text> {
+  for path in paths { Fs.files[path] = [] }
+  Env.arguments = ["menus.txt"] + paths
+  load(cli.read<Options>("setup-options")).models.map(model => copy model.name)
+}
+
+test "files with the same name lose the whole folders that they share" {
+  run_as_written()
+  expect loaded_names(["exports/v1/travel.txt", "exports/v2/travel.txt", "exports/v2/office.txt"])
+    == ["v1/travel.txt", "v2/travel.txt", "office"]
+  expect loaded_names(["lab/bios-1.2/s.txt", "lab/bios-1.21/s.txt"]) == ["bios-1.2", "bios-1.21"]
+  expect loaded_names(["lab/s.txt", "lab/old/s.txt"]) == ["s.txt", "old/s.txt"]
+}
+
+test "no name is shortened if two would then be alike" {
+  run_as_written()
+  expect loaded_names(["lab/travel.txt", "lab/old/travel.txt", "travel.txt.bak"])
+    == ["lab/travel.txt", "lab/old/travel.txt", "travel.txt"]
 }

@@ -61,13 +61,24 @@ pub proof fn names_differ(a: Text, b: Text, all_paths: [Text]) {
   claim model_name(a, all_paths) != model_name(b, all_paths)
 }
 
+// Returns a name for each path's model.
+fn model_names(paths: [Text]) -> List<Text> {
+  claim result.size == paths.size
+  claim every a in 0..paths.size {
+    every b in 0..paths.size {
+      if paths[a] != paths[b] { result[a] != result[b] }
+    }
+  }
+
+  paths.map(path => model_name(path, paths))
+}
+
 fn load(options: Options) -> Fleet {
   setup = read_file(options.menus, text => description.parse(text))
-  paths = options.models.map(file => copy file.text())
+  names = model_names(options.models.map(file => copy file.text()))
   var saved = List<(Text, Values)>()
   for at, file in options.models {
-    name = model_name(paths[at], paths)
-    saved.push((name, read_file(file, text => saved_settings.parse(text, setup))))
+    saved.push((names[at], read_file(file, text => saved_settings.parse(text, setup))))
   }
 
   Fleet.new(setup, saved)

@@ -167,3 +167,67 @@ test "no name is shortened if two would then be alike" {
   expect loaded_names(["lab/travel.txt", "lab/old/travel.txt", "travel.txt.bak"])
     == ["lab/travel.txt", "lab/old/travel.txt", "travel.txt"]
 }
+
+// There are few of each, so that paths often overlap. One folder's name starts with another's, and
+// a folder and a file's stem can each be spelled like a file.
+table Folder | text: Str {
+  lab        | "lab"
+  v1         | "v1"
+  v12        | "v12"
+  dotted     | "s.txt"
+}
+
+table FileName | text: Str   | stem: Str {
+  usual        | "s.txt"     | "s"
+  config       | "s.cfg"     | "s"
+  backup       | "s.txt.bak" | "s.txt"
+  other        | "t.txt"     | "t"
+}
+
+data DrawnPath { folders: List<Folder>, file: FileName }
+type DrawnPaths = List<DrawnPath> where it.size <= 5
+
+fn DrawnPath.parts(self) -> List<Text> {
+  @folders.map(folder => copy folder.text) + [copy @file.text]
+}
+
+fn DrawnPath.text(self) -> Text { @parts().join("/") }
+
+// Returns the name that README.md gives a model, with or without the shortening of paths.
+fn plain_name(path: DrawnPath, all: [DrawnPath], shortens: Bool) -> Text {
+  var alike = all.filter(other => other.file.stem == path.file.stem)
+  if alike.all(other => other == path) {
+    is_taken = all.any(other => other.text() == path.file.stem)
+    return if is_taken { path.text() } else { path.file.stem }
+  }
+
+  if not shortens { return path.text() }
+
+  var parts = path.parts()
+  while alike.all(other => other.folders.size > 0 and other.folders[0].text == parts[0]) {
+    _ = parts.remove(0)
+    for edit other in alike { _ = other.folders.remove(0) }
+  }
+
+  if all.all(other => other.file == path.file) and alike.all(other => other.folders.size > 0) {
+    _ = parts.pop()
+  }
+
+  parts.join("/")
+}
+
+test "any paths get the names that a plain model gives them" (
+  top: List<Folder>,
+  drawn: DrawnPaths,
+) {
+  has_one_file_name = each(false, true)
+  paths = drawn.map(path => DrawnPath {
+    folders: top.first_items(2) + path.folders.first_items(2),
+    file: if has_one_file_name { :usual } else { path.file },
+  })
+
+  shortened = paths.map(path => plain_name(path, paths, true))
+  are_distinct = Set.of(shortened).size == Set.of(paths).size
+  expect model_names(paths.map(path => path.text()))
+    == paths.map(path => plain_name(path, paths, are_distinct))
+}

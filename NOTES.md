@@ -1,7 +1,7 @@
 # Notes
 
 ## Open questions
-- **Should models that are named by their paths drop the folders that they share?** We keep the whole path. At 80 columns, a name of more than 24 characters leaves room for one model at a time in a comparison.
+- **With two sets of files that each share a name, are folders dropped for each set, or only those that both share?** We shorten each set by itself, so `x/v1/s.txt`, `x/v2/s.txt`, `y/v1/t.txt` and `y/v2/t.txt` all lose their first folder. That gives the shortest names, but `v1/s.txt` and `v1/t.txt` then look like neighbors.
 
 ## Rules that must always hold
 1. An option is hidden just when one of its own hiding conditions holds, or one of a menu around it. The explanation names that menu.
@@ -10,6 +10,7 @@
 4. Any single change that's offered as a fix really does reveal the option. If there's such a change, one is offered.
 5. A search finds an option whether or not it's hidden.
 6. A mistake in a file is reported with its line, and never skipped. No file is ever changed.
+7. Two different paths never give their models the same name.
 
 ## Other rules
 - Graying is inherited from menus, as hiding is. So a fix may reveal an option that stays grayed out, and it then says so.
@@ -26,6 +27,7 @@
 - One mistake is reported. A bad line comes before a bad condition above it, since that line may declare what the condition names.
 - Saved settings are refused if they name a setting that isn't described, give one twice, or give a value that it doesn't allow.
 - A byte that isn't UTF-8 is refused, even in a comment. Lines end with LF or CR LF. A CR in the middle of a line is refused, even in a comment.
-- Models whose files have the same name are named by their paths. So is one whose name would be another's path, as with `a.txt.bak` beside `a.txt`.
+- A model whose name would be another's path, as with `a.txt.bak` beside `a.txt`, is named by its whole path, unless it's shortened as one of several files with the same name.
+- A leading `/` is dropped if the paths share it, but doesn't count as a folder that's left, so no model's name is empty.
 - Parentheses and `not` nest at most 500 deep.
 - The exit code is 1 for a bad file or no terminal, 2 for a bad command line, and 130 after Ctrl-C.

@@ -43,11 +43,16 @@ Files are UTF-8. A description nests by indenting with spaces. `#` starts a comm
 - A condition joins comparisons with `not`, `and`, `or` and parentheses, and may be just `true` or `false`. Choices are compared by `==` and `!=`. Numbers also take `<`, `<=`, `>` and `>=`, and may be compared with another numeric setting.
 - Names and choices are made of ASCII letters, digits, `_` and `-`, and a name starts with a letter. Numbers are decimal, or hexadecimal after `0x`. In quotes, `\"` is a quote.
 
-A model is named after its file, which has a line for each saved value. One that's left out is missing, and is shown as `?`.
+A model's file has a line for each saved value. One that's left out is missing, and is shown as `?`.
 
     lan = fitted
     oem = unlocked
     retries = 3
+
+A model is named after its file, without the extension, and has that name on every page. A message about a file gives its whole path.
+- Files that would get the same name are named by their paths as they were typed, without the leading folders that all of those paths share. So `exports/v1/travel.txt`, `exports/v2/travel.txt` and `exports/v2/office.txt` are `v1/travel.txt`, `v2/travel.txt` and `office`.
+- The file's name goes too, if every model has exactly that file name and each still has a folder left. So `exports/office-14/settings.txt` and `exports/travel-13/settings.txt` are `office-14` and `travel-13`.
+- If that would give two different paths one name, no path is shortened.
 
 ## What's proved
 These hold for any menus and values, once they've been read, and for each call that returns.
@@ -74,17 +79,18 @@ These hold for any menus and values, once they've been read, and for each call t
 - A menu lists just its own entries, without the hidden ones unless they're asked for.
 - After every move, the rows of a menu, a search, an explanation and `d` are those for the present page and model.
 
-Two different paths never give their models the same name. The compiler also checks that the program only reads files.
+Two different paths never give their models the same name: the shortened names are checked on every run, and the ones that replace them after a clash are proved to differ. Which name a model gets is only tested. The compiler also checks that the program only reads files.
 
 ## What's only tested
 The proofs start after the files are read, and stop before anything is drawn. Most of the rest is compared with a plain model, src/plain_model.tests, on generated setups with five entries, four settings and three models. Those have facts, options, negative numbers and missing values. They're written out as files, and the tests press keys and read the screen.
 - Against that model: that the files are read as they're meant, the whole sentence, which text is in reverse video or underlined, the order of the conditions, the wording of the fixes, that only one number is offered for a setting, the page that each row of an explanation opens, and the rows of a menu, a setting, a comparison and `d`.
 - Against a model of its own: a search by names, help texts and menus' titles, for facts, and the order of the matches.
+- Against another: the models' names, for up to five paths that share folders and file names.
 - On every condition of four parts, apart from mirror images: that a part is highlighted just if some answer depends on it.
 - On generated texts of many lengths: that every word a page has on a vast screen can be read on one of 24 rows and 60 to 100 columns, by selecting rows, scrolling and switching model.
 - On generated bytes: that a bad line in either kind of file is reported with its number.
 - On every two moves from three pages: that a new page or model doesn't inherit the last one's scrolling.
-- By examples: the wording of the mistakes in files, the models' names, the other keys and the exit codes. Random keys at random sizes cause no panic.
+- By examples: the wording of the mistakes in files, the other keys and the exit codes. Random keys at random sizes cause no panic.
 - Size: the built program is run on 20,000 options and 30 models.
 
 It's checked at run time that each entry comes after its menu, and that there's a model. So are indexes and arithmetic, and it isn't proved that none of those checks can fail.

@@ -40,29 +40,46 @@ fn read_file<T: Owned>(file: cli.File, parse: fn(Str) -> T fails Mistake) -> T {
   }
 }
 
+fn file_name(path: Str) -> Str {
+  (whole, name) = path.cut_last('/')
+  name else whole
+}
+
 fn file_stem(path: Str) -> Text {
-  (folder, name) = path.cut_last('/')
-  whole = name else folder
+  whole = file_name(path)
   (stem, _) = whole.cut_last('.')
   if stem.is_empty() { whole } else { stem }
 }
 
+// Returns all that comes before the last slash, which is nothing if there's no slash.
+fn folders_of(path: Str) -> Str { path[..path.find_last('/') else 0] }
+
 // Names a model after its file, or by its whole path if that would be ambiguous.
-fn model_name(path: Text, all_paths: [Text]) -> Text {
+fn long_name(path: Text, all_paths: [Text]) -> Text {
   stem = file_stem(path)
   is_ambiguous =
     all_paths.any(other => other != path and (file_stem(other) == stem or other == stem))
   if is_ambiguous { path } else { stem }
 }
 
-// What's said of one model can't be taken to be about another.
-pub proof fn names_differ(a: Text, b: Text, all_paths: [Text]) {
-  require a != b, all_paths.has(a), all_paths.has(b)
-  claim model_name(a, all_paths) != model_name(b, all_paths)
+// The same, but files with the same name lose what their paths share. This may be another's name.
+fn short_name(path: Text, all_paths: [Text]) -> Text {
+  stem = file_stem(path)
+  alike = all_paths.filter(other => file_stem(other) == stem)
+  if alike.all(other => other == path) { return long_name(path, all_paths) }
+
+  var common: Str = path
+  for other in alike { common = common.common_prefix(other) }
+  start = if common.find_last('/') is some(slash) { slash + 1 } else { 0 }
+
+  drops_file = all_paths.all(other => file_name(other) == file_name(path))
+    and alike.all(other => not folders_of(other[start..]).is_empty())
+  if drops_file { folders_of(path[start..]) } else { path[start..] }
 }
 
 // Returns a name for each path's model.
 fn model_names(paths: [Text]) -> List<Text> {
+  // What's said of one model can't be taken to be about another.
   claim result.size == paths.size
   claim every a in 0..paths.size {
     every b in 0..paths.size {
@@ -70,7 +87,16 @@ fn model_names(paths: [Text]) -> List<Text> {
     }
   }
 
-  paths.map(path => model_name(path, paths))
+  names = paths.map(path => short_name(path, paths))
+  for a in 0..paths.size {
+    for b in 0..paths.size {
+      if paths[a] != paths[b] and names[a] == names[b] {
+        return paths.map(path => long_name(path, paths))
+      }
+    }
+  }
+
+  names
 }
 
 fn load(options: Options) -> Fleet {

@@ -168,6 +168,27 @@ test "no name is shortened if two would then be alike" {
     == ["lab/travel.txt", "lab/old/travel.txt", "travel.txt"]
 }
 
+test "paths are taken as they were typed, and a name is never left empty" {
+  expect model_names(["./a/s.txt", "a/s.txt"]) == ["./a", "a"]
+  expect model_names(["/a/s.txt", "/b/s.txt"]) == ["a", "b"]
+  expect model_names(["/s.txt", "a/s.txt"]) == ["/s.txt", "a/s.txt"]
+  expect model_names(["lab/é/s.txt", "lab/è/s.txt"]) == ["é", "è"]
+}
+
+test "a file that's given twice doesn't stop the shortening" {
+  expect model_names(["lab/a/s.txt", "lab/b/s.txt", "lab/a/s.txt"]) == ["a", "b", "a"]
+}
+
+test "each file name's paths are shortened by themselves" {
+  expect model_names(["x/v1/s.txt", "x/v2/s.txt", "y/v1/t.txt", "y/v2/t.txt"])
+    == ["v1/s.txt", "v2/s.txt", "v1/t.txt", "v2/t.txt"]
+}
+
+test "every model has a name, which is a piece of its path" (drawn: List<(Text, Text)>) {
+  paths = drawn.map(((start, rest)) => "{start}/{rest}s.txt")
+  for at, name in model_names(paths) { expect not name.is_empty() and paths[at].contains(name) }
+}
+
 // There are few of each, so that paths often overlap. One folder's name starts with another's, and
 // a folder and a file's stem can each be spelled like a file.
 table Folder | text: Str {

@@ -76,6 +76,43 @@ test "a mistake is reported with its line" {
   expect mistake_in("menu \"A\"\n  option x \"X\": 0..1\n{text}") == "3: {message}"
 }
 
+fn out_of_range(number: Str) -> Text {
+  "`{number}` is out of range: numbers go from -9223372036854775808 to 9223372036854775807"
+}
+
+fn with_range(range: Str) -> Text { "menu \"M\"\n  option base \"Base Address\": {range}" }
+
+fn with_comparison(comparison: Str) -> Text {
+  "{with_range("0..0x7FFFFFFFFFFFFFFF")}\n  action \"Go\"\n    hide if {comparison}"
+}
+
+test "a range with a number that's out of range says so" {
+  (range, number) = each(
+    ("0..0xFFFFFFFFFFFFFFFF", "0xFFFFFFFFFFFFFFFF"),
+    ("0..9223372036854775808", "9223372036854775808"),
+    ("-9223372036854775809..0", "-9223372036854775809"),
+    ("zz..0x8000000000000000", "0x8000000000000000"),
+  )
+  expect mistake_in(with_range(range)) == "2: {out_of_range(number)}"
+}
+
+test "a comparison with a number that's out of range says so" {
+  expect mistake_in(with_comparison("base == 0xFFFFFFFFFFFFFFFF"))
+    == "4: {out_of_range("0xFFFFFFFFFFFFFFFF")}"
+}
+
+test "text that isn't a number isn't called out of range, however it starts" {
+  word = each("0xZZ", "0x", "-", "-0x1", "99999999999999999999z", "0xFFFFFFFFFFFFFFFFFZ")
+  expect mistake_in(with_range("0..{word}")) == "2: expected a number on each side of `..`"
+  expect mistake_in(with_comparison("base == {word}"))
+    == "4: compare `base` with a number, or with a setting that holds one"
+}
+
+test "the widest range is read exactly" {
+  expect parse(with_range("-9223372036854775808..9223372036854775807")).settings[0].domain
+    == :range(Int.min_value(), Int.max_value())
+}
+
 test "a bad line is never skipped, wherever it is" {
   bad = each("oops", "  oops", `menu "M" oops`, "    hide oops", "  help")
   ending = each("\n", "\r\n")

@@ -20,11 +20,21 @@ test "a mistake is reported with its line" {
     ("b = on", "there's no setting named `b`"),
     ("a = off", "`a` already has a value"),
     ("n = 6", "`n` has to be one of -5..5"),
+    ("n = 0xFFFFFFFFFFFFFFFF", "`n` has to be one of -5..5"),
+    ("n = -9223372036854775809", "`n` has to be one of -5..5"),
     ("n =", "`n` has to be one of -5..5"),
     ("n = 1.5", "didn't expect `.5`"),
     ("# saved\rn = 1\r", "end lines with LF or CR LF, not with CR alone"),
   )
   expect parsed("a = on\n{line}") fails Mistake { line: 2, message }
+}
+
+test "a choice may be spelled like a number that's out of range" {
+  setup =
+    description.parse("option k \"K\": 0x0, 0xFFFFFFFFFFFFFFFF\n  hide if k == 0xFFFFFFFFFFFFFFFF")
+  values = parse("k = 0xFFFFFFFFFFFFFFFF", setup)
+  expect values == Map.of_pairs([(SettingId(0), 1)])
+  expect setup.entries[0].rules[0].condition.truth(values) == :yes
 }
 
 test "a bad line is never skipped, wherever it is" {

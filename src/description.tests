@@ -113,6 +113,41 @@ test "the widest range is read exactly" {
     == :range(Int.min_value(), Int.max_value())
 }
 
+fn hex_digits(number: i128) -> Text {
+  last = Int(number % 16).hex(1)
+  if number < 16 { last } else { hex_digits(number / 16) + last }
+}
+
+// Returns a number that's near a limit of 64 bits, or near where it would wrap around to 0.
+fn near_a_limit(step: i8) -> i128 { i128(each(-4..=4)) * (i128(Int.max_value()) + 1) + step }
+
+test "a number is read exactly or called out of range, wherever it is" (
+  anywhere: i128,
+  step: i8,
+  zeros: u8,
+) {
+  number = if each(true, false) { near_a_limit(step) } else { anywhere }
+  padding = "0".repeat(zeros % 32)
+  word = if number < 0 {
+    "-{padding}{number.text()[1..]}"
+  } else {
+    each("{padding}{number}", "0x{padding}{hex_digits(number)}")
+  }
+
+  as_low = with_range("{word}..9223372036854775807")
+  as_high = with_range("-9223372036854775808..{word}")
+  compared = with_comparison("not (true and base < {word})")
+  if Int.of(number) is some(exact) {
+    expect parse(as_low).settings[0].domain == :range(exact, Int.max_value())
+    expect parse(as_high).settings[0].domain == :range(Int.min_value(), exact)
+    expect parse(compared).entries[2].rules[0].condition.comparisons()[1].right == :constant(exact)
+  } else {
+    expect mistake_in(as_low) == "2: {out_of_range(word)}"
+    expect mistake_in(as_high) == "2: {out_of_range(word)}"
+    expect mistake_in(compared) == "4: {out_of_range(word)}"
+  }
+}
+
 test "a bad line is never skipped, wherever it is" {
   bad = each("oops", "  oops", `menu "M" oops`, "    hide oops", "  help")
   ending = each("\n", "\r\n")

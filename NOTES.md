@@ -11,6 +11,7 @@
 5. A search finds an option whether or not it's hidden.
 6. A mistake in a file is reported with its line, and never skipped. No file is ever changed.
 7. Two different paths never give their models the same name.
+8. A number is never read as a different one. It's taken exactly, or refused with its line.
 
 ## Other rules
 - Graying is inherited from menus, as hiding is. So a fix may reveal an option that stays grayed out, and it then says so.
@@ -26,6 +27,7 @@
 - A row that's too long for the screen is cut, except the selected one, which wraps. One that's then taller than its list is still cut.
 - One mistake is reported. A bad line comes before a bad condition above it, since that line may declare what the condition names.
 - Saved settings are refused if they name a setting that isn't described, give one twice, or give a value that it doesn't allow.
+- If one end of a range is out of range and the other isn't a number, the message is about the one that's out of range. Hexadecimal takes no sign, so `-0x1` isn't a number.
 - A byte that isn't UTF-8 is refused, even in a comment. Lines end with LF or CR LF. A CR in the middle of a line is refused, even in a comment.
 - A model whose name would be another's path, as with `a.txt.bak` beside `a.txt`, is named by its whole path, unless it's shortened as one of several files with the same name.
 - A leading `/` is dropped if the paths share it, but doesn't count as a folder that's left, so no model's name is empty.

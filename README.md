@@ -41,7 +41,8 @@ Files are UTF-8. A description nests by indenting with spaces. `#` starts a comm
 
 - `hide if`, `gray if` and `help` go directly under their menu, option or action. An entry may have several conditions, and any one of them is enough.
 - A condition joins comparisons with `not`, `and`, `or` and parentheses, and may be just `true` or `false`. Choices are compared by `==` and `!=`. Numbers also take `<`, `<=`, `>` and `>=`, and may be compared with another numeric setting.
-- Names and choices are made of ASCII letters, digits, `_` and `-`, and a name starts with a letter. Numbers are decimal, or hexadecimal after `0x`. In quotes, `\"` is a quote.
+- Names and choices are made of ASCII letters, digits, `_` and `-`, and a name starts with a letter. In quotes, `\"` is a quote.
+- Numbers are decimal, or hexadecimal after `0x`, and go from -9223372036854775808 to 9223372036854775807. A range or a comparison with a number outside those limits is refused. A choice may still be spelled like one.
 
 A model's file has a line for each saved value. One that's left out is missing, and is shown as `?`.
 
@@ -89,6 +90,7 @@ The proofs start after the files are read, and stop before anything is drawn. Mo
 - On every condition of four parts, apart from mirror images: that a part is highlighted just if some answer depends on it.
 - On generated texts of many lengths: that every word a page has on a vast screen can be read on one of 24 rows and 60 to 100 columns, by selecting rows, scrolling and switching model.
 - On generated bytes: that a bad line in either kind of file is reported with its number.
+- On generated numbers of up to 128 bits: that one in a range or a comparison is read exactly, or refused with its line as out of range.
 - On every two moves from three pages: that a new page or model doesn't inherit the last one's scrolling.
 - By examples: the wording of the mistakes in files, the other keys and the exit codes. Random keys at random sizes cause no panic.
 - Size: the built program is run on 20,000 options and 30 models.

@@ -34,6 +34,16 @@ pub fn parse(text: Str, scope: Scope) -> Condition {
   condition
 }
 
+// Returns none if a word of `input` isn't a number, and refuses one that's out of range.
+pub fn number_in(word: Str, input: Scanner) -> Int? {
+  parse_number(word) catch e {
+    if e is :malformed { return none }
+    fail input.error(
+      "`{word}` is out of range: numbers go from {Int.min_value()} to {Int.max_value()}"
+    )
+  }
+}
+
 fn parse_or(edit input: Scanner, scope: Scope) -> Condition {
   var parts: List<Condition> = [parse_and(edit input, scope)]
   while input.eat_keyword("or", word_bytes) { parts.push(parse_and(edit input, scope)) }
@@ -110,7 +120,7 @@ fn parse_operand(
     return :constant(choice)
   }
 
-  if parse_number(word) is some(number) { return :constant(number) }
+  if number_in(word, input) is some(number) { return :constant(number) }
   if scope.ids.get(word) is some(other) and scope.settings[Int(other)].domain is :range(_, _) {
     return :setting(other)
   }

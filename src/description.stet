@@ -1,10 +1,8 @@
 // Reads a description of the setup menus. README.md has its format.
 import scan { Scanner }
 import unicode
-import ./condition_parser { Scope, keywords, word_bytes }
-import ./setup {
-  Domain, Effect, Entry, EntryId, Kind, Rule, Setting, SettingId, Setup, Source, parse_number,
-}
+import ./condition_parser { Scope, keywords, number_in, word_bytes }
+import ./setup { Domain, Effect, Entry, EntryId, Kind, Rule, Setting, SettingId, Setup, Source }
 import ./source_lines { Mistake }
 
 // A line that later lines may be indented under. `entry` is none for a fact, a variable, a rule or
@@ -154,7 +152,8 @@ fn Reader.read_setting(edit self, source: Source, edit input: Scanner) -> Settin
 fn read_domain(edit input: Scanner) -> Domain {
   first = input.eat_word(word_bytes)
   if input.eat_token("..") {
-    (some(low), some(high)) = (parse_number(first), parse_number(input.eat_word(word_bytes)))
+    last = input.eat_word(word_bytes)
+    (some(low), some(high)) = (number_in(first, input), number_in(last, input))
       else fail input.error("expected a number on each side of `..`")
     if low > high { fail input.error("{low} is above {high}") }
     return :range(low, high)

@@ -39,9 +39,13 @@ pub fn Setup.trail(self, id: EntryId) -> List<EntryId> {
 }
 
 // Reads a decimal number, or a hexadecimal one that starts with 0x.
-pub fn parse_number(word: Str) -> Int? {
-  digits = word.strip_prefix("0x") else return word.to_int()
-  Int.of(try digits.parse_digits(16))
+pub fn parse_number(word: Str) -> Int fails ParseError {
+  digits = word.strip_prefix("0x") else return word.parse_int()
+  if digits.is_empty() or not digits.bytes.all(byte => byte.to_digit(16) is not none) {
+    fail ParseError.malformed
+  }
+
+  digits.parse_digits(16) else fail ParseError.too_large
 }
 
 pub fn Domain.allows(self, value: Int) -> Bool {
@@ -62,7 +66,7 @@ pub spec fn are_allowed(setup: Setup, values: Values) -> Bool {
 pub fn Domain.parse(self, word: Str) -> Int? {
   value: Int = match self {
     :choices(names) => try names.find_where(name => name == word)
-    :range(_, _) => try parse_number(word)
+    :range(_, _) => parse_number(word) catch _ { return none }
   }
 
   if @allows(value) { value } else { none }

@@ -80,10 +80,12 @@ These hold for any menus and values, once they've been read, and for each call t
 - A menu lists just its own entries, without the hidden ones unless they're asked for.
 - After every move, the rows of a menu, a search, an explanation and `d` are those for the present page and model.
 
+A word that's read as a number gives exactly the number that it spells. It's refused just when it spells none, or one outside the limits, and those two are told apart. Splitting a line into words, and what's then done with the number or the refusal, are only tested.
+
 Two different paths never give their models the same name: the shortened names are checked on every run, and the ones that replace them after a clash are proved to differ. Which name a model gets is only tested. The compiler also checks that the program only reads files.
 
 ## What's only tested
-The proofs start after the files are read, and stop before anything is drawn. Most of the rest is compared with a plain model, src/plain_model.tests, on generated setups with five entries, four settings and three models. Those have facts, options, negative numbers and missing values. They're written out as files, and the tests press keys and read the screen.
+The proofs mostly start after the files are read, and stop before anything is drawn. Most of the rest is compared with a plain model, src/plain_model.tests, on generated setups with five entries, four settings and three models. Those have facts, options, negative numbers and missing values. They're written out as files, and the tests press keys and read the screen.
 - Against that model: that the files are read as they're meant, the whole sentence, which text is in reverse video or underlined, the order of the conditions, the wording of the fixes, that only one number is offered for a setting, the page that each row of an explanation opens, and the rows of a menu, a setting, a comparison and `d`.
 - Against a model of its own: a search by names, help texts and menus' titles, for facts, and the order of the matches.
 - Against another: the models' names, for up to five paths that share folders and file names.

@@ -38,8 +38,22 @@ pub fn Setup.trail(self, id: EntryId) -> List<EntryId> {
   trail
 }
 
+// The number that a word spells, however large it is.
+pub spec fn spelled_number(word: [u8]) -> Int? {
+  if not word.starts_with("0x") { return parsed_int(word) }
+
+  digits = word[2..]
+  if digits.size == 0 or any digit in digits { digit_of(digit) >= 16 } { return none }
+  value_of_digits(digits, 16)
+}
+
 // Reads a decimal number, or a hexadecimal one that starts with 0x.
 pub fn parse_number(word: Str) -> Int fails ParseError {
+  // A number is never read as a different one, and never said not to be one.
+  claim if succeeds { spelled_number(word.bytes) == result }
+  claim (fails :malformed) == (spelled_number(word.bytes) is none)
+  claim succeeds == (spelled_number(word.bytes) is some(n) and -(1 << 63) <= n < 1 << 63)
+
   digits = word.strip_prefix("0x") else return word.parse_int()
   if digits.is_empty() or not digits.bytes.all(byte => byte.to_digit(16) is not none) {
     fail ParseError.malformed

@@ -1,7 +1,7 @@
 # Notes
 
 ## Open questions
-- **With two sets of files that each share a name, are folders dropped for each set, or only those that both share?** We shorten each set by itself, so `x/v1/s.txt`, `x/v2/s.txt`, `y/v1/t.txt` and `y/v2/t.txt` all lose their first folder. That gives the shortest names, but `v1/s.txt` and `v1/t.txt` then look like neighbors.
+- **How should the page of an option's setting be reached, so that any setting can be tried?** Only a condition that reads a setting led to its page, so Language had none that could be opened. We added one key, `v`, which opens it from the option. `t` in a menu could ask for the value instead.
 
 ## Rules that must always hold
 1. An option is hidden just when one of its own hiding conditions holds, or one of a menu around it. The explanation names that menu.
@@ -12,6 +12,9 @@
 6. A mistake in a file is reported with its line, and never skipped. No file is ever changed.
 7. Two different paths never give their models the same name.
 8. A number is never read as a different one. It's taken exactly, or refused with its line.
+9. A tester can take every step in the order given, and the entry then really is revealed or enabled, whatever the missing values are.
+10. It says that no steps would work only when that's true.
+11. A trial never changes a file or another model, and undoing it brings back every answer from before it.
 
 ## Other rules
 - Graying is inherited from menus, as hiding is. So a fix may reveal an option that stays grayed out, and it then says so.
@@ -21,6 +24,14 @@
 - Supplying a missing value counts as a single change. A change that leaves the entry "may be hidden" isn't a fix.
 - A fix may change a setting that the tester can't reach, and then says that it's hidden, grayed out or in no menu.
 - Every choice that works is offered. For a number, only the working value nearest the saved one is offered, the lower on a tie, or the lowest if the value is missing.
+- A step sets an option that's shown at that moment, and never makes a value missing. The steps are as few as can be, and the same each time.
+- A number in a step goes to the nearest value from which the rest of the list can still be made to work, so earlier steps move least. It's the lower on a tie, or the lowest if the value is missing.
+- A search for steps gives up within two seconds, after a fixed amount of work and not by the clock. Neither options with no bearing on the entry, nor wide ranges that are compared only with fixed numbers, make it give up.
+- Trials add up, belong to one model and last until the program ends. Every page answers as if that model's file held the tried values.
+- A model is marked as tried just while its values differ from its file. Trials that cancel out leave no mark, but `u` still undoes each of them.
+- A tried value that isn't allowed is refused, and the question stays open for another. One that changes nothing closes it, and is no trial. Tab doesn't switch model while it's open.
+- `w` lists settings in the order that the description declares them.
+- `c` and `d` show as many neighboring models as fit, including the present one.
 - In an explanation, the conditions responsible come first, with their deciding parts in reverse video. The deciding parts of the other conditions are underlined.
 - A search needs every word, in any case. Any kind of space separates words, and an accent has to match but may be encoded either way. Matches in an entry's title or name come first, then those that need its help text or its menus' titles, and then facts and variables.
 - A hidden or grayed-out menu can be entered here, and says that it is. Going to a hidden entry's place in the menus turns on the listing of hidden entries.
@@ -30,6 +41,7 @@
 - If one end of a range is out of range and the other isn't a number, the message is about the one that's out of range. Hexadecimal takes no sign, so `-0x1` isn't a number.
 - A byte that isn't UTF-8 is refused, even in a comment. Lines end with LF or CR LF. A CR in the middle of a line is refused, even in a comment.
 - A model whose name would be another's path, as with `a.txt.bak` beside `a.txt`, is named by its whole path, unless it's shortened as one of several files with the same name.
+- Each set of files with the same name is shortened by itself, so `x/v1/s.txt`, `x/v2/s.txt`, `y/v1/t.txt` and `y/v2/t.txt` all lose their first folder.
 - A leading `/` is dropped if the paths share it, but doesn't count as a folder that's left, so no model's name is empty.
 - Parentheses and `not` nest at most 500 deep.
 - The exit code is 1 for a bad file or no terminal, 2 for a bad command line, and 130 after Ctrl-C.

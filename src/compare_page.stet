@@ -11,6 +11,9 @@ import ./widgets { muted }
 // The first column keeps at least this much room.
 const name_width = 24
 
+// A table leaves this much between its columns.
+const column_gap = 2
+
 pub fn show_entry(edit app: App, fleet: Fleet, id: EntryId) {
   setup = fleet.setup
   widgets.page_panel("Compare {setup.path(id)}", () => {
@@ -41,18 +44,46 @@ pub fn show_differences(edit app: App, fleet: Fleet) {
   })
 }
 
-// Shows a row for each link. If the models don't all fit, it shows the group with the chosen one.
-// `cell` is told whether its row is selected.
+// Counts the columns of these widths that fit, from the first on. One always does.
+fn count_fitting(widths: [Int], room: Int) -> Int {
+  var used = 0
+  for at, width in widths {
+    used += width + column_gap
+    if used > room { return max(at, 1) }
+  }
+
+  widths.size
+}
+
+// Returns the start and size of the longest run of columns that fits and includes the chosen one.
+// If there are several, Tab moves a whole group at a time.
+fn columns_to_show(widths: [Int], chosen: Int, room: Int) -> (Int, Int) {
+  List
+      .filled_by(chosen + 1, first => (Int(first), count_fitting(widths[first..], room)))
+      .filter(((first, count)) => chosen < first + count)
+      .min_by(((first, count)) => (-count, (first - chosen / count * count).abs()))
+    else panic("the chosen column fits by itself")
+}
+
+// Shows a row for each link, and as many models as fit. `cell` is told whether its row is selected.
 fn model_table(edit app: App, fleet: Fleet, cell: fn(Link, Model, Bool)) {
-  longest_name = fleet.models.map(model => unicode.display_width(model.name)).max()
-    else panic("a fleet has a model")
-  ui.with_size((room, _) => ui.column(height: :fill, () => {
-    width = max(min(longest_name, room - name_width - 2), widgets.visibility_width)
-    group_size = max((room - name_width) / (width + 2), 1)
-    first = Int(app.model) / group_size * group_size
-    models = fleet.models[first..].first_items(group_size)
-    columns = [ui.TableColumn { title: "" }]
-      + models.map(model => ui.TableColumn { title: model.name, width: :fixed(width) })
+  ui.with_size((screen_width, _) => ui.column(height: :fill, () => {
+    room = screen_width - name_width
+    widths = fleet.models.map(model => {
+      max(min(unicode.display_width(model.name), room - column_gap), widgets.visibility_width)
+    })
+
+    (first, count) = columns_to_show(widths, Int(app.model), room)
+    models = fleet.models[first..first + count]
+
+    // The columns are all as wide as the widest model's, unless that would crowd one out.
+    widest = widths.max() else panic("a fleet has a model")
+    are_even = count * (widest + column_gap) <= room
+    columns = [ui.TableColumn { title: "" }] + List.filled_by(count, at => ui.TableColumn {
+      title: models[at].name,
+      width: :fixed(if are_even { widest } else { widths[first + at] }),
+    })
+
     app.select(ui.table_list("table", columns, app.links.size, app.selected, (row, column) => {
       if column == 0 {
         row_name(fleet, app.links[row], row == app.selected)

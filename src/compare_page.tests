@@ -50,7 +50,42 @@ test "models that don't fit come into view when they're chosen" {
   narrow.press(compare_usb_boot)
   expect narrow.shows("Models 1 to 2 of 3") and narrow.shows("* fast_boot off on boot_delay")
   narrow.press("\t\t")
-  expect narrow.shows("Models 3 to 3 of 3") and narrow.shows("* fast_boot ? boot_delay")
+  expect narrow.shows("Models 2 to 3 of 3") and narrow.shows("* fast_boot on ? boot_delay")
+}
+
+test "the last of four models is shown beside two others at 80 columns" {
+  var shown = screen.start(samples.laptops_and_legacy())
+  shown.press("\t\t\t/http\r{each("c", "d")}")
+  expect shown.lines().has("travel-13 prototype legacy") and shown.shows("Models 2 to 4 of 4")
+}
+
+test "one model's long name doesn't crowd out the others" {
+  names = ["a", "b", "c", "long".repeat(12)]
+  var shown =
+    screen.start(samples.fleet_of(samples.menus, names.map(name => (name[..], samples.office))))
+  shown.press(compare_usb_boot)
+  expect shown.lines().has("a b c") and shown.shows("USB Boot Startup shown shown shown")
+}
+
+type Width = Int where 13 <= it <= 40
+
+test "no run of columns that fits and has the chosen one is longer than the one shown" (
+  others: List<Width>,
+  own: Width,
+  place: u8,
+  room: u8,
+) {
+  var widths = others.map(width => Int(width))
+  chosen = place % (widths.size + 1)
+  widths.insert(chosen, own)
+  (first, count) = columns_to_show(widths, chosen, room)
+  expect first <= chosen < first + count
+  expect count == 1 or widths[first..first + count].sum() + 2 * count <= room
+
+  for start in 0..=chosen {
+    end = max(start + count, chosen) + 1
+    expect end > widths.size or widths[start..end].sum() + 2 * (end - start) > room
+  }
 }
 
 test "a long name for a model leaves room for the entries' titles" {

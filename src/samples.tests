@@ -18,6 +18,22 @@ pub fn laptops() -> Fleet {
   fleet_of(menus, [("office-14", office), ("travel-13", travel), ("prototype", prototype)])
 }
 
+// This is travel-13 in legacy mode, without Secure Boot.
+pub fn legacy() -> Text {
+  travel
+    .replace("boot_mode = uefi", "boot_mode = legacy")
+    .replace("secure_boot = on", "secure_boot = off")
+}
+
+pub fn laptops_and_legacy() -> Fleet {
+  fleet_of(menus, [
+    ("office-14", office),
+    ("travel-13", travel),
+    ("prototype", prototype),
+    ("legacy", legacy()),
+  ])
+}
+
 pub fn entry_titled(fleet: Fleet, title: Str) -> EntryId {
   EntryId(fleet.setup.entries.find_where(entry => entry.title == title) else panic("no {title}"))
 }

@@ -12,7 +12,7 @@ import ./widgets { muted }
 const name_width = 24
 
 // A table leaves this much between its columns.
-const column_gap = 2
+const column_gap = 1
 
 pub fn show_entry(edit app: App, fleet: Fleet, id: EntryId) {
   setup = fleet.setup
@@ -68,7 +68,7 @@ fn columns_to_show(widths: [Int], chosen: Int, room: Int) -> (Int, Int) {
 // Shows a row for each link, and as many models as fit. `cell` is told whether its row is selected.
 fn model_table(edit app: App, fleet: Fleet, cell: fn(Link, Model, Bool)) {
   ui.with_size((screen_width, _) => ui.column(height: :fill, () => {
-    room = screen_width - name_width
+    room = screen_width - name_width - 1  // for the scroll bar
     widths = fleet.models.map(model => {
       max(min(unicode.display_width(model.name), room - column_gap), widgets.visibility_width)
     })

@@ -80,11 +80,11 @@ test "no run of columns that fits and has the chosen one is longer than the one 
   widths.insert(chosen, own)
   (first, count) = columns_to_show(widths, chosen, room)
   expect first <= chosen < first + count
-  expect count == 1 or widths[first..first + count].sum() + 2 * count <= room
+  expect count == 1 or widths[first..first + count].sum() + count <= room
 
   for start in 0..=chosen {
     end = max(start + count, chosen) + 1
-    expect end > widths.size or widths[start..end].sum() + 2 * (end - start) > room
+    expect end > widths.size or widths[start..end].sum() + end - start > room
   }
 }
 

@@ -1,8 +1,9 @@
 // Where the user is, and how she moves about. This module knows nothing about the screen.
+import ./changes { Change }
 import ./condition { Values }
 import ./explanation { is_responsible_menu, is_responsible_setting }
 import ./fixes { Fix }
-import ./fleet { Fleet, Model, ModelId, differs }
+import ./fleet { Fleet, Model, ModelId, Trial, differs, is_same_but_for_trials }
 import ./search
 import ./setup { EntryId, SettingId, Setup }
 import ./visibility { verdict }
@@ -135,6 +136,26 @@ pub fn App.open_selected(edit self, fleet: Fleet) {
     :setting(id) => @visit(fleet, :setting(id))
     :fix(fix) => @visit(fleet, :setting(fix.setting))
   }
+}
+
+// Returns the changes that are selected, if any are.
+pub fn App.proposal(self) -> Trial? {
+  :fix(fix) = try @selected_link() else return none
+  [Change { setting: fix.setting, value: fix.value }]
+}
+
+pub fn App.try_out(edit self, edit fleet: Fleet, trial: Trial) {
+  claim @is_current(fleet) and is_same_but_for_trials(old fleet, fleet, @model)
+
+  fleet.try_out(@model, trial)
+  @refresh(fleet, @selected_link())
+}
+
+pub fn App.undo_trial(edit self, edit fleet: Fleet) {
+  claim @is_current(fleet) and is_same_but_for_trials(old fleet, fleet, @model)
+
+  fleet.undo_trial(@model)
+  @refresh(fleet, @selected_link())
 }
 
 // Returns the entry that the page is about, or else the one that's selected.

@@ -84,6 +84,17 @@ fn model_table(edit app: App, fleet: Fleet, cell: fn(Link, Model, Bool)) {
       width: :fixed(if are_even { widest } else { widths[first + at] }),
     })
 
+    // The marks have a line of their own, so that a trial never crowds a model out.
+    if models.any(model => model.is_tried) {
+      ui.row(gap: column_gap, padding: (1, 0), () => {
+        ui.spacer()
+        for at, model in models {
+          mark = if model.is_tried { "(tried)" } else { "" }
+          ui.label(mark, style: widgets.tried, width: columns[at + 1].width)
+        }
+      })
+    }
+
     app.select(ui.table_list("table", columns, app.links.size, app.selected, (row, column) => {
       if column == 0 {
         row_name(fleet, app.links[row], row == app.selected)

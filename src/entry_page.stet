@@ -13,8 +13,9 @@ pub fn show(edit app: App, fleet: Fleet, id: EntryId) {
   setup = fleet.setup
   model = fleet.models[app.model]
   ui.with_size((_, room) => ui.column(height: :fill, () => {
-    // The name makes the scrolling start afresh for another entry or model.
-    ui.component("{Int(id)} on {Int(app.model)}", () => ui.with_size((_, rows) => {
+    // The name makes the scrolling start afresh for another entry, model or trial.
+    name = "{Int(id)} on {Int(app.model)} after {model.trials.size}"
+    ui.component(name, () => ui.with_size((_, rows) => {
       details(setup, id, model, app.links.count(link => link is :fix(_)))
       widgets.scroll_keys("details", rows)
     }))

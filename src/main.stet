@@ -30,6 +30,9 @@ Options is cli.Cli { menus as "MENUS", models as "MODEL" }
 
 type LoadFailure { message: Text }
 
+// All that a key can change.
+type State { app: App, fleet: Fleet }
+
 // How long the program has to finish after a signal such as SIGTERM.
 const time_to_stop = 5s
 
@@ -111,14 +114,14 @@ fn load(options: Options) -> Fleet {
 }
 
 // Takes over the terminal, runs the view until it ends, and then puts the terminal back.
-fn browse(fleet: Fleet) -> ui.Ending {
-  var app = App.new(fleet)
+fn browse(take fleet: Fleet) -> ui.Ending {
+  var state = State { app: App.new(fleet), fleet }
 
   // The mouse is left to the terminal, so that a condition can be selected and copied.
   options = ui.Options { uses_mouse: false, uses_alt: false }
   (ending, received) = terminal.full_screen(time_to_stop, screen => with ScreenIo = screen.io() {
-    ui.run(edit app, options, (edit draft, edit provider) => with ui.View = edit provider {
-      view.show(edit draft, fleet)
+    ui.run(edit state, options, (edit draft, edit provider) => with ui.View = edit provider {
+      view.show(edit draft.app, edit draft.fleet)
     })
   })
 

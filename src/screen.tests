@@ -35,7 +35,7 @@ pub fn after(keys: Str) -> Screen {
 pub fn Screen.press(edit self, keys: Str) {
   @session.send_keys(keys, uses_alt: false)
   @frame = @session.render((edit provider) => with ui.View = edit provider {
-    view.show(edit @app, @fleet)
+    view.show(edit @app, edit @fleet)
   })
 }
 

@@ -1,9 +1,10 @@
 // One setting: its value on each model, its option, and the entries that depend on it.
 import extra/term_ui as ui
 import ./app { App }
+import ./condition { Values }
 import ./explanation
 import ./fleet { Fleet, Model }
-import ./setup { SettingId }
+import ./setup { SettingId, Setup }
 import ./widgets { muted, strong }
 
 pub fn show(edit app: App, fleet: Fleet, id: SettingId) {
@@ -25,19 +26,27 @@ pub fn show(edit app: App, fleet: Fleet, id: SettingId) {
 fn details(fleet: Fleet, id: SettingId, model: Model) {
   setup = fleet.setup
   setting = setup.settings[id]
-  on_each = fleet.models.map(other => "{other.name} {widgets.value_text(setup, id, other.values)}")
+  on_each = fleet.models.map(
+    other => "{widgets.marked_name(other)} {widgets.value_text(setup, id, other.values)}"
+  )
   ui.column(padding: (1, 0), () => {
     ui.text("{setting.title} ({setting.name})", style: strong)
-    value = if model.values.has(id) {
-      widgets.value_text(setup, id, model.values)
-    } else {
-      "missing"
+    value = value_in_words(setup, id, model.values)
+    ui.text("On {model.name} it's {value} ({explanation.whereabouts(setup, id, model)}).")
+    if model.values.get(id) != model.saved.get(id) {
+      ui.text(
+        "That's tried. The saved value is {value_in_words(setup, id, model.saved)}.",
+        style: widgets.tried,
+      )
     }
 
-    ui.text("On {model.name} it's {value} ({explanation.whereabouts(setup, id, model)}).")
     ui.text("Values: {setting.domain.describe()}", style: muted)
     ui.text("By model: {on_each.join(", ")}", style: muted)
   })
+}
+
+fn value_in_words(setup: Setup, id: SettingId, values: Values) -> Text {
+  if values.has(id) { widgets.value_text(setup, id, values) } else { "missing" }
 }
 
 fn where_used(edit app: App, fleet: Fleet, id: SettingId) {

@@ -5,7 +5,7 @@ import extra/tui { Run, Style }
 import ./app { App }
 import ./compare_page
 import ./entry_page
-import ./fleet { Fleet }
+import ./fleet { Fleet, ModelId }
 import ./menu_page
 import ./search_page
 import ./setting_page
@@ -14,7 +14,7 @@ import ./widgets { muted }
 const chosen_model = Style { color: :cyan, bold: true }
 
 // This runs again after every key, so change the state only inside a handler.
-pub fn show(edit app: App, fleet: Fleet) {
+pub fn show(edit app: App, edit fleet: Fleet) {
   // Tab would otherwise move the focus, which always belongs on a page's list or input.
   ui.intercept_keys(event => {
     :key(:tab, mods) = event else return false
@@ -34,11 +34,34 @@ pub fn show(edit app: App, fleet: Fleet) {
     :differences => compare_page.show_differences(edit app, fleet)
   }
 
-  if app.page is not :search(_) { letter_keys(edit app, fleet) }
+  // In a search, letters are typed into the query.
+  if app.page is not :search(_) {
+    trial_keys(edit app, edit fleet)
+    letter_keys(edit app, fleet)
+  }
+
   ui.key_help()
 }
 
-// These are for every page but the search, where they'd be typed into the query.
+// These have a line of hints to themselves, since the other is full at 80 columns.
+fn trial_keys(edit app: App, edit fleet: Fleet) {
+  var hints = List<Run>()
+  if app.proposal() is some(trial) and is_pressed('t', "try", edit hints) {
+    app.try_out(edit fleet, trial)
+  }
+
+  if not fleet.models[app.model].trials.is_empty() and is_pressed('u', "undo", edit hints) {
+    app.undo_trial(edit fleet)
+  }
+
+  ui.styled_text(hints)
+}
+
+fn is_pressed(letter: Char, help: Str, edit hints: List<Run>) -> Bool {
+  hints.append([Run { text: "{letter} " }, Run { text: "{help}  ", style: muted }])
+  ui.is_pressed(:char(letter))
+}
+
 fn letter_keys(edit app: App, fleet: Fleet) {
   if ui.is_pressed(:char('/'), help: "search") { app.visit(fleet, :search("")) }
 
@@ -61,27 +84,44 @@ fn letter_keys(edit app: App, fleet: Fleet) {
   if ui.is_pressed(:char('q'), help: "quit") { ui.quit() }
 }
 
-// Names all the models if there's room, and otherwise just the chosen one, in full.
+// Names all the models if there's room. Otherwise it names the chosen one in full, and below it any
+// others that are tried.
 fn model_bar(app: App, fleet: Fleet) {
+  names = fleet.models.map(model => widgets.marked_name(model))
   ui.row(gap: 1, () => {
     ui.label("Model:")
-    ui.with_size(height: :fit, (columns, _) => ui.row(() => {
-      if fleet.models.sum(model => unicode.display_width(model.name) + 2) > columns {
-        name = Run { text: "[{fleet.models[app.model].name}]", style: chosen_model }
-        place = Run { text: " {Int(app.model) + 1} of {fleet.models.size}" }
-        ui.styled_text([name, place], width: :fill)
+    ui.with_size(height: :fit, (columns, _) => {
+      if names.sum(name => unicode.display_width(name) + 2) > columns {
+        name = Run { text: "[{names[Int(app.model)]}]", style: chosen_model }
+        ui.styled_text([name, Run { text: " {Int(app.model) + 1} of {names.size}" }])
+        other_tried_models(app, fleet)
         return
       }
 
-      for at, model in fleet.models {
-        if at == Int(app.model) {
-          ui.label("[{model.name}]", style: chosen_model)
-        } else {
-          ui.label(" {model.name} ")
+      ui.row(
+        () => for at, name in names {
+          if at == Int(app.model) {
+            ui.label("[{name}]", style: chosen_model)
+          } else {
+            ui.label(" {name} ")
+          }
         }
-      }
-    }))
+      )
+    })
 
     if fleet.models.size > 1 { ui.label("Tab switches", style: muted) }
   })
+}
+
+fn other_tried_models(app: App, fleet: Fleet) {
+  var names = List<Text>()
+  for id: ModelId, model in fleet.models {
+    if model.is_tried and id != app.model { names.push(model.name) }
+  }
+
+  if names.is_empty() { return }
+  ui.label(
+    "{names.size.with_noun("other", "others")} tried: {names.join(", ")}",
+    style: widgets.tried,
+  )
 }

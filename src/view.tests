@@ -1,5 +1,5 @@
 import ./samples
-import ./screen { after, down, left }
+import ./screen { after, down, escape, left }
 
 test "Tab and the arrows go around the models" {
   expect after(each("", "\t\t\t", "\t{left}")).shows("Model: [office-14] travel-13 prototype")
@@ -35,6 +35,8 @@ const keys: List<Text> = [
   "c",
   "d",
   "o",
+  "t",
+  "u",
   "\x1b[F",
   "\x1b[6~",
 ]
@@ -69,4 +71,58 @@ test "how the last page was scrolled never shows on the next, or on the next mod
     fresh.press("")
     expect shown.lines() == fresh.lines()
   }
+}
+
+// On travel-13, this selects the fix that sets boot_delay to 3.
+const delay_fix = "\t/usb\r{down.repeat(3)}"
+
+test "t tries a fix, and u takes it back" {
+  var shown = after(delay_fix)
+  before = shown.lines()
+  expect shown.lines().has("t try") and not shown.shows("u undo") and not shown.shows("tried")
+
+  shown.press("t")
+  expect shown.shows("It is shown on travel-13") and shown.lines().has("u undo")
+  expect after("{delay_fix}td").shows("USB Boot Startup shown shown may be hidden")
+
+  shown.press("u\x1b[F")
+  expect shown.lines() == before
+}
+
+test "t does nothing on a row that isn't a fix, and u nothing on a model with no trials" {
+  expect after("\t/usb\rt").lines() == after("\t/usb\r").lines()
+  expect not after("\t/usb\r").shows("t try")
+  expect after("{delay_fix}t\tu{left}").lines() == after("{delay_fix}t").lines()
+}
+
+test "a fix that no tester could make can be tried" {
+  shown = after("/memory tuning\r{down}t")
+  expect shown.shows("Memory Tuning It is shown on office-14")
+}
+
+test "every page marks a tried model, whichever model is chosen" {
+  keys_to_page = each("", "m", "c", "d", "/", "{down}\r", escape)
+  expect after("{delay_fix}t{keys_to_page}").shows("office-14 [travel-13 (tried)] prototype")
+  expect after("{delay_fix}t{keys_to_page}\t").shows("office-14 travel-13 (tried) [prototype]")
+}
+
+test "a tried model is marked even if the models' names don't fit" {
+  var narrow = screen.start(samples.laptops(), (50, 24))
+  narrow.press("{delay_fix}t")
+  expect narrow.shows("Model: [travel-13 (tried)] 2 of 3") and not narrow.shows("other")
+  narrow.press("\t")
+  expect narrow.shows("Model: [prototype] 3 of 3") and narrow.shows("1 other tried: travel-13")
+}
+
+test "a table's mark is over the tried model's column" {
+  lines = after("{delay_fix}t{each("c", "d")}").frame.text().lines().map(line => copy line)
+  expect lines[2].find_bytes("(tried)") is some(column)
+    and lines[3][column..].starts_with("travel-13")
+}
+
+test "a tried setting's page gives the saved value" {
+  shown = after("{delay_fix}tc{down}{down}\r")
+  expect shown.shows("On travel-13 it's 3") and shown.shows("The saved value is 2.")
+  expect shown.shows("By model: office-14 2, travel-13 (tried) 3, prototype 2")
+  expect not after("{delay_fix}tc{down}\r").shows("saved value")
 }

@@ -3,11 +3,13 @@ import unicode
 import extra/term_ui as ui
 import extra/tui { Run, Style }
 import ./condition { Values }
+import ./fleet { Model }
 import ./setup { EntryId, SettingId, Setup }
 import ./visibility { Visibility }
 
 pub const muted = Style { dim: true }
 pub const strong = Style { bold: true }
+pub const tried = Style { color: :yellow, bold: true }
 
 // The longest of Visibility's labels fits in this.
 pub const visibility_width = 13
@@ -21,6 +23,11 @@ pub table style_of(visibility: Visibility) -> Style {
 
 pub fn visibility_label(visibility: Visibility) {
   ui.label(visibility.label, style: style_of(visibility), width: :fixed(visibility_width))
+}
+
+// Returns a model's name, with a mark if its values differ from its file.
+pub fn marked_name(model: Model) -> Text {
+  if model.is_tried { "{model.name} (tried)" } else { model.name }
 }
 
 // Text in a row of a list. It's cut to one line, except in the selected row, which has all of it.

@@ -4,6 +4,7 @@ import ./condition { Values }
 import ./explanation { is_responsible_menu, is_responsible_setting }
 import ./fixes { Fix }
 import ./fleet { Fleet, Model, ModelId, Trial, differs, is_same_but_for_trials }
+import ./saved_settings
 import ./search
 import ./setup { EntryId, SettingId, Setup }
 import ./visibility { verdict }
@@ -19,6 +20,9 @@ pub type Page =
 // A row of a page, which can be selected and opened.
 pub type Link = entry(EntryId) | setting(SettingId) | fix(Fix)
 
+// The value that's being typed on a setting's page, and the last one that was refused.
+pub data Question { typed: Text = "", refused: Text? = none }
+
 // A page to come back to.
 type Visit { page: Page, selected: Size, link: Link? }
 
@@ -28,6 +32,7 @@ pub type App {
   pub readonly page: Page = :menu(none),
   pub readonly links: List<Link> = [],
   pub readonly selected: Size = 0,
+  pub question: Question? = none,
   history: List<Visit> = [],
 }
 
@@ -149,6 +154,21 @@ pub fn App.try_out(edit self, edit fleet: Fleet, trial: Trial) {
 
   fleet.try_out(@model, trial)
   @refresh(fleet, @selected_link())
+}
+
+// Tries the value that was typed, or asks again if the setting doesn't allow it.
+pub fn App.answer(edit self, edit fleet: Fleet, setting: SettingId, typed: Str) {
+  claim if (old self).is_current(old fleet) { @is_current(fleet) }
+  claim is_same_but_for_trials(old fleet, fleet, @model)
+
+  value = saved_settings.parse_value(typed, fleet.setup.settings[setting].domain)
+  if value is none and typed.trim() != "?" {
+    @question = Question { refused: typed.trim() }
+    return
+  }
+
+  @question = none
+  @try_out(edit fleet, [Change { setting, value }])
 }
 
 pub fn App.undo_trial(edit self, edit fleet: Fleet) {

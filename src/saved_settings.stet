@@ -1,7 +1,7 @@
 // Reads one model's saved settings, which are lines such as `fast_boot = on`.
 import ./condition { Values }
 import ./condition_parser { word_bytes }
-import ./setup { Setup, are_allowed, ids_by_name }
+import ./setup { Domain, Setup, are_allowed, ids_by_name }
 import ./source_lines
 
 // A name that isn't in the description is refused, since a typo would pass for a missing value.
@@ -23,4 +23,12 @@ pub fn parse(text: Str, setup: Setup) -> Values {
   })
 
   values
+}
+
+// Reads a value by itself, as it would be written after the `=`.
+pub fn parse_value(text: Str, domain: Domain) -> Int? {
+  claim if result is some(value) { domain.allows(value) }
+
+  word = text.trim()
+  if word.bytes.all(byte => word_bytes.has(byte)) { domain.parse(word) } else { none }
 }

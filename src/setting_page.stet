@@ -15,12 +15,38 @@ pub fn show(edit app: App, fleet: Fleet, id: SettingId) {
         details(fleet, id, fleet.models[app.model])
       })
 
-      // While the text has room to spare, PgUp and PgDn are left to the list.
-      if rows >= room / 2 { widgets.scroll_keys("details", rows) }
+      // While the text has room to spare, PgUp and PgDn are left to the list. A question takes them
+      // too.
+      if rows >= room / 2 and app.question is none { widgets.scroll_keys("details", rows) }
     }))
 
     where_used(edit app, fleet, id)
   }))
+}
+
+// Asks for a value to try, in front of the page.
+pub fn ask(edit app: App, edit fleet: Fleet, id: SettingId) {
+  var question = app.question else return
+  setting = fleet.setup.settings[id]
+  var is_submitted = false, is_canceled = false
+  ui.dialog("question", "Try a value", width: :fill, height: :at_most(16), () => {
+    ui.text("{setting.name} on {widgets.marked_name(fleet.models[app.model])}", style: strong)
+    is_submitted =
+      ui.text_input("value", edit question.typed, placeholder: "A value, or ? for missing")
+    is_canceled = ui.is_pressed(:escape, help: "cancel")
+    ui.text("Enter tries it, and Esc cancels.", style: muted)
+    if question.refused is some(text) {
+      ui.text("`{text}` isn't allowed.", style: ui.theme().error)
+    }
+
+    ui.text("It has to be one of {setting.domain.describe()}, or ? for missing.")
+  })
+
+  if is_submitted {
+    app.answer(edit fleet, id, question.typed)
+  } else {
+    app.question = if is_canceled { none } else { question }
+  }
 }
 
 fn details(fleet: Fleet, id: SettingId, model: Model) {

@@ -49,13 +49,80 @@ test "Backspace goes up to the menu around this one" {
   expect after("{pxe_boot}m\x7f").highlighted() == ["Network Boot > hidden"]
 }
 
+test "v opens an option's setting, even if nothing reads it" {
+  shown = after("{each("\r", "/language\r", "/language\rc")}vtfrench\r")
+  expect shown.shows("Language (language) On office-14 it's french")
+  expect not after("").shows("v value") and after("v").lines() == after("").lines()
+}
+
+// This opens the page of the fact `tpm`.
+const tpm = "/tpm{down}\r"
+
+test "hardware can be tried, even as missing, and each trial is undone in turn" {
+  var shown = after("{tpm}t?\r")
+  expect shown.shows("it's missing") and shown.shows("Security Chip Security may be hidden")
+
+  shown.press("tabsent\r")
+  expect shown.shows("it's absent") and shown.shows("Security Chip Security hidden")
+  expect shown.shows("The saved value is v2.")
+
+  shown.press("tv3\r")
+  expect shown.shows("`v3` isn't allowed.")
+    and shown.shows("one of absent, v1, v2, or ? for missing")
+
+  shown.press("absent\ru")
+  expect shown.shows("On office-14 it's missing")
+
+  shown.press("u")
+  expect shown.lines() == after(tpm).lines()
+}
+
+test "Esc cancels, and until then other keys are typed or ignored" {
+  var shown = after("{tpm}tv1\tuwsqt")
+  expect shown.shows("v1uwsqt") and shown.shows("[office-14]") and not shown.session.has_quit()
+  expect not shown.shows("t try a value")
+
+  shown.press(escape)
+  expect shown.lines() == after(tpm).lines()
+}
+
+test "a number is written as in a model's file" {
+  expect after("/delay\rvt{each("16", "0x10", " 016 ")}\r").shows("On office-14 it's 16")
+
+  refused = after("/delay\rvt{each("31", "-1", "+3", "3 4", "", "??", "0x10000000000000003")}\r")
+  expect refused.shows("isn't allowed. It has to be one of 0..30, or ? for missing.")
+  expect refused.fleet.models[0].trials.is_empty()
+}
+
+test "trials that cancel out leave no mark, and can still be undone" {
+  var shown = after("{tpm}tv1\rtv2\r")
+  expect not shown.shows("tried") and shown.shows("u undo")
+  shown.press("u")
+  expect shown.shows("[office-14 (tried)]") and shown.shows("it's v1")
+}
+
+test "a missing value that's tried is given as the saved one" {
+  expect after("\t\t{tpm}tv1\r").shows("The saved value is missing.")
+  expect not after("\t\t{tpm}t?\r").shows("u undo")
+}
+
+test "a refusal names every choice, however many there are" {
+  choices = List.filled_by(300, at => "choice{at}")
+  menus = "option o \"O\": {choices.join(", ")}"
+  var shown = screen.start(samples.fleet_of(menus, [("x", "")]))
+  shown.press("vtnone\r")
+  expect shown.shows("`none` isn't allowed.")
+  seen = shown.scroll_through()
+  expect choices.all(choice => seen.contains("{choice},")) and seen.contains("? for missing.")
+}
+
 test "a setting's page lists its option and its readers, as the plain model has them" (
   world: World,
 ) {
   which = each(0..setting_count)
   var shown = screen.start(world.loaded(), (100, 24))
 
-  // No keys lead to the setting of an option that nothing reads, so go there directly.
+  // An option and a fact are reached by different keys, so go there directly.
   id = shown.fleet.setup.settings.find_where(setting => setting.name == "s{which}")
     else panic("no such setting")
   shown.app.visit(shown.fleet, :setting(SettingId(id)))

@@ -2,7 +2,7 @@
 import unicode
 import extra/term_ui as ui
 import extra/tui { Run, Style }
-import ./app { App }
+import ./app { App, Question }
 import ./compare_page
 import ./entry_page
 import ./fleet { Fleet, ModelId }
@@ -18,7 +18,10 @@ pub fn show(edit app: App, edit fleet: Fleet) {
   // Tab would otherwise move the focus, which always belongs on a page's list or input.
   ui.intercept_keys(event => {
     :key(:tab, mods) = event else return false
-    app.switch_model(fleet, if mods.has_shift { -1 } else { 1 })
+    if app.question is none {
+      app.switch_model(fleet, if mods.has_shift { -1 } else { 1 })
+    }
+
     true
   })
 
@@ -41,11 +44,19 @@ pub fn show(edit app: App, edit fleet: Fleet) {
   }
 
   ui.key_help()
+  if app.page is :setting(id) { setting_page.ask(edit app, edit fleet, id) }
 }
 
 // These have a line of hints to themselves, since the other is full at 80 columns.
 fn trial_keys(edit app: App, edit fleet: Fleet) {
   var hints = List<Run>()
+  if app.page is :setting(_) {
+    if is_pressed('t', "try a value", edit hints) { app.question = Question {} }
+  } else if app.subject(fleet) is some(id) and fleet.setup.entries[id].kind is :option(setting) {
+    // Nothing else leads to the page of a setting that no condition reads.
+    if is_pressed('v', "value", edit hints) { app.visit(fleet, :setting(setting)) }
+  }
+
   if app.proposal() is some(trial) and is_pressed('t', "try", edit hints) {
     app.try_out(edit fleet, trial)
   }
@@ -54,7 +65,7 @@ fn trial_keys(edit app: App, edit fleet: Fleet) {
     app.undo_trial(edit fleet)
   }
 
-  ui.styled_text(hints)
+  if app.question is none { ui.styled_text(hints) }
 }
 
 fn is_pressed(letter: Char, help: Str, edit hints: List<Run>) -> Bool {

@@ -37,6 +37,8 @@ const keys: List<Text> = [
   "o",
   "t",
   "u",
+  "v",
+  "?",
   "\x1b[F",
   "\x1b[6~",
 ]
@@ -79,10 +81,12 @@ const delay_fix = "\t/usb\r{down.repeat(3)}"
 test "t tries a fix, and u takes it back" {
   var shown = after(delay_fix)
   before = shown.lines()
-  expect shown.lines().has("t try") and not shown.shows("u undo") and not shown.shows("tried")
+  expect shown.lines().has("v value t try")
+    and not shown.shows("u undo")
+    and not shown.shows("tried")
 
   shown.press("t")
-  expect shown.shows("It is shown on travel-13") and shown.lines().has("u undo")
+  expect shown.shows("It is shown on travel-13") and shown.lines().has("v value u undo")
   expect after("{delay_fix}td").shows("USB Boot Startup shown shown may be hidden")
 
   shown.press("u\x1b[F")

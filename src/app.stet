@@ -16,6 +16,7 @@ pub type Page =
   | search(query: Text)
   | comparison(EntryId)
   | differences
+  | trials  // what they've changed
 
 // A row of a page, which can be selected and opened.
 pub type Link = entry(EntryId) | setting(SettingId) | fix(Fix)
@@ -60,7 +61,19 @@ pub spec fn are_rows_of(
     :differences => every id: EntryId {
       links.has(:entry(id)) == (Int(id) < setup.entries.size and differs(fleet, id))
     }
+    :trials => are_changes(links, setup, chosen)
     :setting(_) | :comparison(_) => true
+  }
+}
+
+spec fn are_changes(links: [Link], setup: Setup, model: Model) -> Bool {
+  every link: Link {
+    links.has(link) == match link {
+      :setting(id) => Int(id) < setup.settings.size and model.values.get(id) != model.saved.get(id)
+      :entry(id) => Int(id) < setup.entries.size
+        and verdict(setup, id, model.values) != verdict(setup, id, model.saved)
+      else => false
+    }
   }
 }
 
@@ -183,7 +196,8 @@ pub fn App.subject(self, fleet: Fleet) -> EntryId? {
   match @page {
     :entry(id) | :comparison(id) => id
     :setting(id) if fleet.setup.settings[id].source is :option(entry) => entry
-    :menu(_) | :setting(_) | :search(_) | :differences => if @selected_link() is :entry(id) {
+    :menu(_) | :setting(_) | :search(_) | :differences | :trials => if @selected_link()
+        is :entry(id) {
       id
     } else {
       none
@@ -221,6 +235,7 @@ fn App.list_links(self, fleet: Fleet) -> List<Link> {
     :comparison(id) => comparison_links(fleet.setup, id)
     :differences =>
       fleet.setup.entries_where(id => fleet.visibility_differs(id)).map(id => Link.entry(id))
+    :trials => trial_links(fleet.setup, model)
     :search(query) => search.entries(fleet.setup, query).map(id => Link.entry(id))
       + search.settings_outside_menus(fleet.setup, query).map(id => Link.setting(id))
   }
@@ -234,6 +249,17 @@ fn entry_links(setup: Setup, id: EntryId, model: Model) -> List<Link> {
     explanation.responsible_settings(setup, id, model).map(setting => Link.setting(setting))
   menus = explanation.responsible_menus(setup, id, model).map(menu => Link.entry(menu))
   settings + menus + fixes.find(setup, id, model.values).map(fix => Link.fix(fix))
+}
+
+fn trial_links(setup: Setup, model: Model) -> List<Link> {
+  proved require model.is_for(setup)
+  claim are_changes(result, setup, model)
+
+  settings = List
+    .filled_by(setup.settings.size, at => SettingId(at))
+    .filter(id => model.values.get(id) != model.saved.get(id))
+  entries = setup.entries_where(id => model.visibility(id) != visibility.of(setup, id, model.saved))
+  settings.map(id => Link.setting(id)) + entries.map(id => Link.entry(id))
 }
 
 // A setting's own option comes first, if it has one.

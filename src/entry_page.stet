@@ -39,10 +39,7 @@ fn link_row(setup: Setup, id: EntryId, model: Model, link: Link) {
     :fix(fix) => ("Fix", explanation.fix_text(setup, id, model, fix))
   }
 
-  ui.row(gap: 1, () => {
-    ui.label(kind, style: strong, width: :fixed(7))
-    ui.text(text, width: :fill)
-  })
+  widgets.kind_row(kind, () => ui.text(text, width: :fill))
 }
 
 // Scrolls through the heading, the entry's rules and its menus', and the help text. The rules that

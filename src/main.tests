@@ -31,6 +31,14 @@ test "q quits, and the terminal is put back" {
   expect Stdout.out.contains("Language")
 }
 
+test "a trial leaves the files as they were" {
+  run_as_written()
+  before = Fs.files
+  Stdin.after(1s, "/admin\rvtunset\r")
+  Stdin.after(2s, "q")
+  expect main() == 0 and Stdout.out.contains("(tried)") and Fs.files == before
+}
+
 test "Ctrl-C isn't a success" {
   run_as_written()
   Stdin.after(1s, "\x03")

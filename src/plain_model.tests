@@ -104,7 +104,7 @@ pub fn World.rules_around(self, entry: Int) -> List<PlainRule> {
 
 // Values
 
-fn World.allowed(self, which: Int) -> List<Int> {
+pub fn World.allowed(self, which: Int) -> List<Int> {
   low = if which == with_choices { 0 } else { @variables[which].low }
   numbers(low, low + 4 - @variables[which].fewer)
 }
@@ -168,9 +168,11 @@ pub fn World.visibility(self, entry: Int, saved: Saved) -> Text {
   visibility_names[@rules_around(entry).map(rule => @severity(rule, saved)).max() else 0]
 }
 
-pub fn World.label(self, entry: Int, model: Int) -> Text {
+pub fn World.label(self, entry: Int, model: Int) -> Text { @label_for(entry, @saved(model)) }
+
+pub fn World.label_for(self, entry: Int, saved: Saved) -> Text {
   labels = ["shown", "may be grayed", "grayed out", "may be hidden", "hidden"]
-  labels[visibility_names.find(@visibility(entry, @saved(model))) else panic("no such visibility")]
+  labels[visibility_names.find(@visibility(entry, saved)) else panic("no such visibility")]
 }
 
 pub table predicate(visibility: Str) -> Str {
@@ -313,9 +315,9 @@ pub fn World.description(self) -> Text {
   text
 }
 
-pub fn World.saved_text(self, model: Int) -> Text {
+fn saved_text(saved: Saved) -> Text {
   var text = ""
-  for which, value in @saved(model) {
+  for which, value in saved {
     if value is not none { text.add("s{which} = {value_text(which, value)}\n") }
   }
 
@@ -323,10 +325,12 @@ pub fn World.saved_text(self, model: Int) -> Text {
 }
 
 // Has the program read the files. The models are named m0, m1 and m2.
-pub fn World.loaded(self) -> Fleet {
+pub fn World.loaded(self) -> Fleet { @loaded_with([@saved(0), @saved(1), @saved(2)]) }
+
+pub fn World.loaded_with(self, saved: [Saved]) -> Fleet {
   samples.fleet_of(@description(), [
-    ("m0", @saved_text(0)),
-    ("m1", @saved_text(1)),
-    ("m2", @saved_text(2)),
+    ("m0", saved_text(saved[0])),
+    ("m1", saved_text(saved[1])),
+    ("m2", saved_text(saved[2])),
   ])
 }

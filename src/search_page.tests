@@ -29,6 +29,13 @@ test "letters that are keys elsewhere are typed into the query" {
   expect shown.shows("qmhe/") and shown.shows("0 matches") and not shown.session.has_quit()
 }
 
+test "the keys for steps and trials are typed too, and try and undo nothing" {
+  word = each("startup", "network")
+  shown = after("\t/usb\r{down.repeat(3)}t/{word}")
+  expect shown.app.page == :search(word) and shown.fleet.models[1].trials.size == 1
+  expect not shown.shows("u undo") and not shown.shows("w what changed")
+}
+
 test "a query that's pasted from a report finds its option, whichever spaces it has" {
   expect after("/USB{each("\u{a0}", "\u{202f}", "\u{3000}")}Boot").shows("1 match")
 }

@@ -9,6 +9,7 @@ import ./fleet { Fleet, ModelId }
 import ./menu_page
 import ./search_page
 import ./setting_page
+import ./trials_page
 import ./widgets { muted }
 
 const chosen_model = Style { color: :cyan, bold: true }
@@ -35,6 +36,7 @@ pub fn show(edit app: App, edit fleet: Fleet) {
     :search(query) => search_page.show(edit app, fleet, query)
     :comparison(id) => compare_page.show_entry(edit app, fleet, id)
     :differences => compare_page.show_differences(edit app, fleet)
+    :trials => trials_page.show(edit app, fleet)
   }
 
   // In a search, letters are typed into the query.
@@ -63,6 +65,10 @@ fn trial_keys(edit app: App, edit fleet: Fleet) {
 
   if not fleet.models[app.model].trials.is_empty() and is_pressed('u', "undo", edit hints) {
     app.undo_trial(edit fleet)
+  }
+
+  if app.page is not :trials and is_pressed('w', "what changed", edit hints) {
+    app.visit(fleet, :trials)
   }
 
   if app.question is none { ui.styled_text(hints) }

@@ -38,6 +38,7 @@ const keys: List<Text> = [
   "t",
   "u",
   "v",
+  "w",
   "?",
   "\x1b[F",
   "\x1b[6~",
@@ -81,12 +82,13 @@ const delay_fix = "\t/usb\r{down.repeat(3)}"
 test "t tries a fix, and u takes it back" {
   var shown = after(delay_fix)
   before = shown.lines()
-  expect shown.lines().has("v value t try")
+  expect shown.lines().has("v value t try w what changed")
     and not shown.shows("u undo")
     and not shown.shows("tried")
 
   shown.press("t")
-  expect shown.shows("It is shown on travel-13") and shown.lines().has("v value u undo")
+  expect shown.shows("It is shown on travel-13")
+    and shown.lines().has("v value u undo w what changed")
   expect after("{delay_fix}td").shows("USB Boot Startup shown shown may be hidden")
 
   shown.press("u\x1b[F")

@@ -25,6 +25,25 @@ pub fn visibility_label(visibility: Visibility) {
   ui.label(visibility.label, style: style_of(visibility), width: :fixed(visibility_width))
 }
 
+// As in "hidden to shown".
+pub fn visibility_change(before: Visibility, after: Visibility) {
+  runs = [
+    Run { text: before.label, style: style_of(before) },
+    Run { text: " to " },
+    Run { text: after.label, style: style_of(after) },
+  ]
+
+  ui.styled_text(runs, width: :fixed(2 * visibility_width + " to ".size))
+}
+
+// A row of a list that starts with a word for what kind of row it is.
+pub fn kind_row(kind: Str, cells: fn()) {
+  ui.row(gap: 1, () => {
+    ui.label(kind, style: strong, width: :fixed(7))
+    cells()
+  })
+}
+
 // Returns a model's name, with a mark if its values differ from its file.
 pub fn marked_name(model: Model) -> Text {
   if model.is_tried { "{model.name} (tried)" } else { model.name }

@@ -1,0 +1,123 @@
+// What has to be so for a condition to be surely false, when only some settings can be changed.
+// Unlike a condition, a need has no `not` and is never unknown, so a part that's met never hurts.
+import ./condition { Comparison, Condition, Operand, Truth, Values, meaning }
+import ./setup { SettingId }
+
+// With no parts, `all_of` is always met and `any_of` never is.
+pub type Need = answer(Comparison, Truth) | all_of(List<Need>) | any_of(List<Need>)
+
+pub spec fn meets(values: Values, need: Need) -> Bool {
+  match need {
+    :answer(comparison, wanted) => comparison.truth(values) == wanted
+    :all_of(parts) => every part in parts { meets(values, part) }
+    :any_of(parts) => any part in parts { meets(values, part) }
+  }
+}
+
+pub fn Need.is_met(self, values: Values) -> Bool {
+  claim result == meets(values, self)
+
+  match self {
+    :answer(comparison, wanted) => comparison.truth(values) == wanted
+    :all_of(parts) => parts.all(part => part.is_met(values))
+    :any_of(parts) => parts.any(part => part.is_met(values))
+  }
+}
+
+pub spec fn differ_only_in(a: Values, b: Values, movable: Set<SettingId>) -> Bool {
+  every id: SettingId { movable.has(id) or a.get(id) == b.get(id) }
+}
+
+// Returns what it takes for a condition to have this answer. The settings that aren't movable are
+// replaced by their values, and the parts that those settle are left out.
+pub fn of(condition: Condition, wanted: Truth, values: Values, movable: Set<SettingId>) -> Need {
+  require wanted != :unknown
+  claim every later: Values {
+    if differ_only_in(values, later, movable) {
+      meets(later, result) == (meaning(condition, later) == wanted)
+    }
+  }
+
+  match condition {
+    :compare(comparison) => of_comparison(comparison, wanted, values, movable)
+    :negation(inner) => of(inner, wanted.negated(), values, movable)
+    :all_of(parts) | :any_of(parts) => {
+      needs = parts.map(part => of(part, wanted, values, movable))
+      if (condition is :all_of(_)) == (wanted == :yes) { all_of(needs) } else { any_of(needs) }
+    }
+  }
+}
+
+fn of_comparison(
+  comparison: Comparison,
+  wanted: Truth,
+  values: Values,
+  movable: Set<SettingId>,
+) -> Need {
+  left = pinned(comparison.left, values, movable) else return :any_of([])
+  right = pinned(comparison.right, values, movable) else return :any_of([])
+  if left is :setting(_) or right is :setting(_) {
+    return :answer(Comparison { ..comparison, left, right }, wanted)
+  }
+
+  if comparison.truth(values) == wanted { :all_of([]) } else { :any_of([]) }
+}
+
+// Returns none for a value that's missing for good.
+fn pinned(operand: Operand, values: Values, movable: Set<SettingId>) -> Operand? {
+  if operand is :setting(id) and movable.has(id) { return operand }
+  Operand.constant(try operand.value(values))
+}
+
+pub fn all_of(take parts: List<Need>) -> Need {
+  claim every values: Values {
+    meets(values, result) == every part in old parts { meets(values, part) }
+  }
+
+  if parts.any(part => part is :any_of([])) { return :any_of([]) }
+  parts.retain(part => part is not :all_of([]))
+  if parts.size == 1 { parts.remove(0) } else { :all_of(parts) }
+}
+
+fn any_of(take parts: List<Need>) -> Need {
+  claim every values: Values {
+    meets(values, result) == any part in old parts { meets(values, part) }
+  }
+
+  if parts.any(part => part is :all_of([])) { return :all_of([]) }
+  parts.retain(part => part is not :any_of([]))
+  if parts.size == 1 { parts.remove(0) } else { :any_of(parts) }
+}
+
+// Returns each comparison, with the answer that's wanted of it.
+pub fn Need.answers(self) -> List<(Comparison, Truth)> {
+  match self {
+    :answer(comparison, wanted) => [(comparison, wanted)]
+    :all_of(parts) | :any_of(parts) => parts.flat_map(part => part.answers())
+  }
+}
+
+// Returns none if the need is met, and otherwise settings of which at least one has to change.
+// Where there's a choice, it takes those that weigh least.
+pub fn Need.obstacles(self, values: Values, weight: fn(SettingId) -> Int) -> List<SettingId>? {
+  claim (result is none) == meets(values, self)
+  claim if result is some(settings) {
+    every later: Values {
+      if meets(later, self) {
+        any id in settings { later.get(id) != values.get(id) }
+      }
+    }
+  }
+
+  match self {
+    :answer(comparison, _) => if @is_met(values) { none } else { comparison.settings() }
+    :all_of(parts) => try parts
+      .filter_map(part => part.obstacles(values, weight))
+      .min_by(found => found.sum(weight))
+    :any_of(parts) => {
+      var found = List<SettingId>()
+      for part in parts { found.append(try part.obstacles(values, weight)) }
+      found
+    }
+  }
+}

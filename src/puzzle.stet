@@ -1,0 +1,160 @@
+// The part of a model's menus that has a bearing on one entry, and which steps are worth trying.
+import ./budget { Budget }
+import ./condition { Values }
+import ./need { Need }
+import ./setup { Effect, EntryId, SettingId, Setup }
+
+// What it takes for an entry to be revealed or shown, and how much work it is to test that.
+pub data Lock { need: Need, cost: Int }
+
+// `locks` has each option that a shortest list of steps might set, and the needs read no other
+// setting. `readers` gives the options whose locks read each of them.
+pub data Puzzle { goal: Lock, locks: Map<SettingId, Lock>, readers: Map<SettingId, Set<SettingId>> }
+
+// The goal is that no rule with one of these effects holds on the entry, or might.
+pub fn Puzzle.new(
+  setup: Setup,
+  id: EntryId,
+  effects: [Effect],
+  values: Values,
+  edit budget: Budget,
+) -> Puzzle {
+  var movable = Set<SettingId>()
+  for setting: SettingId, described in setup.settings {
+    if described.source is :option(_) { movable.add(setting) }
+  }
+
+  // An option that will never be set may settle a condition, and so rule out others in turn.
+  loop {
+    goal = lock_on(setup, id, effects, values, movable, edit budget)
+    puzzle = gather(setup, goal, values, movable, edit budget)
+    kept = puzzle.unlockable(values, edit budget)
+    if kept.size == movable.size { return puzzle }
+    movable = kept
+  }
+}
+
+fn lock_on(
+  setup: Setup,
+  id: EntryId,
+  effects: [Effect],
+  values: Values,
+  movable: Set<SettingId>,
+  edit budget: Budget,
+) -> Lock {
+  var parts = List<Need>()
+  for owner in setup.trail(id) {
+    budget.spend(1 + setup.entries[owner].rules.sum(rule => rule.text.size))
+    for rule in setup.entries[owner].rules {
+      if effects.has(rule.effect) { parts.push(need.of(rule.condition, :no, values, movable)) }
+    }
+  }
+
+  whole = need.all_of(parts)
+  Lock { cost: cost_of(whole, 1), need: whole }
+}
+
+// What's found in a part is handled again at each level around it.
+fn cost_of(part: Need, depth: Int) -> Int {
+  match part {
+    :answer(_, _) => depth
+    :all_of(parts) | :any_of(parts) => 1 + parts.sum(inner => cost_of(inner, depth + 1))
+  }
+}
+
+// Finds the options that could help the goal, then those that could help to show them, and so on.
+fn gather(
+  setup: Setup,
+  take goal: Lock,
+  values: Values,
+  movable: Set<SettingId>,
+  edit budget: Budget,
+) -> Puzzle {
+  var options = Set.of(helpers(goal.need, values))
+  var puzzle = Puzzle { goal, locks: Map(), readers: Map() }
+  while puzzle.locks.size < options.size {
+    option = copy options.key_at(puzzle.locks.size)
+    :option(entry) = setup.settings[option].source else panic("only an option is movable")
+    lock = lock_on(setup, entry, Effect.all, values, movable, edit budget)
+    options.extend(helpers(lock.need, values))
+    for (comparison, _) in lock.need.answers() {
+      for read in comparison.settings() { puzzle.readers.get_or_insert(read, Set()).add(option) }
+    }
+
+    puzzle.locks[option] = lock
+  }
+
+  puzzle
+}
+
+// Returns the settings whose changing could help to meet a need. One that already compares as it
+// should with a fixed value can only do harm.
+fn helpers(part: Need, values: Values) -> List<SettingId> {
+  part.answers()
+    .filter(
+      ((comparison, wanted)) => comparison.truth(values) != wanted or comparison.settings().size > 1
+    )
+    .flat_map(((comparison, _)) => comparison.settings())
+}
+
+// Leaves out the options that can never be shown, such as two that lock each other.
+fn Puzzle.unlockable(self, values: Values, edit budget: Budget) -> Set<SettingId> {
+  var found = Set<SettingId>(), pending = Set.of(@locks.keys())
+  while not pending.is_empty() {
+    for option in replace(edit pending, Set()) {
+      if found.has(option) { continue }
+
+      budget.spend(@locks[option].cost)
+      if could_be_met(@locks[option].need, values, found) {
+        found.add(option)
+        if @readers.get(option) is some(readers) { pending.add_all(readers) }
+      }
+    }
+  }
+
+  found
+}
+
+// Supposes that a comparison can have any answer once one of its settings can change.
+fn could_be_met(part: Need, values: Values, movable: Set<SettingId>) -> Bool {
+  match part {
+    :answer(comparison, _) =>
+      part.is_met(values) or comparison.settings().any(id => movable.has(id))
+    :all_of(parts) => parts.all(inner => could_be_met(inner, values, movable))
+    :any_of(parts) => parts.any(inner => could_be_met(inner, values, movable))
+  }
+}
+
+// Returns shown options, of which one starts a shortest list of steps if there's any list at all.
+// That spares a search from trying unrelated steps in every order.
+//
+// It collects the goal's obstacles. For each option in the set, it adds its obstacles if it isn't
+// shown, and its readers if it is. Every list sets some option in that set, and the first such
+// option must be shown now. The steps before that one don't read it, so it can be moved to the
+// front. In planning, this is called a stubborn set.
+pub fn Puzzle.next_options(self, values: Values, edit budget: Budget) -> List<SettingId> {
+  first = @obstacles(@goal, values, edit budget) else panic("a search stops at its goal")
+  var options = Set.of(first), shown = List<SettingId>(), done = 0
+  while done < options.size {
+    option = copy options.key_at(done)
+    done += 1
+    if @obstacles(@locks[option], values, edit budget) is some(obstacles) {
+      options.extend(obstacles)
+      continue
+    }
+
+    shown.push(option)
+    if @readers.get(option) is some(readers) {
+      budget.spend(readers.size)
+      options.add_all(readers)
+    }
+  }
+
+  shown
+}
+
+// Prefers the settings with the fewest readers, since those bring in the fewest other options.
+fn Puzzle.obstacles(self, lock: Lock, values: Values, edit budget: Budget) -> List<SettingId>? {
+  budget.spend(4 * lock.cost)
+  lock.need.obstacles(values, id => 1 + (@readers.get(id)?.size else 0))
+}

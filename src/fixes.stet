@@ -21,7 +21,7 @@ pub fn changed(take values: Values, setting: SettingId, value: Int) -> Values {
 }
 
 // What may be hidden has to be revealed. What's on the screen already has to be enabled.
-table is_cure(before: Visibility, after: Visibility) -> Bool {
+pub table is_cure(before: Visibility, after: Visibility) -> Bool {
   :hidden or :maybe_hidden | :shown or :maybe_grayed or :grayed => true
   :grayed or :maybe_grayed | :shown                             => true
   _                        | _                                  => false

@@ -7,6 +7,7 @@ import ./fleet { Fleet, Model, ModelId, Trial, differs, is_same_but_for_trials }
 import ./saved_settings
 import ./search
 import ./setup { EntryId, SettingId, Setup }
+import ./steps { Answer, Plan }
 import ./visibility { verdict }
 
 pub type Page =
@@ -16,6 +17,7 @@ pub type Page =
   | search(query: Text)
   | comparison(EntryId)
   | differences
+  | steps(EntryId)
   | trials  // what they've changed
 
 // A row of a page, which can be selected and opened.
@@ -33,11 +35,12 @@ pub type App {
   pub readonly page: Page = :menu(none),
   pub readonly links: List<Link> = [],
   pub readonly selected: Size = 0,
+  pub readonly steps: Answer? = none,  // on the page of steps
   pub question: Question? = none,
   history: List<Visit> = [],
 }
 
-// Says which rows a page has. The pages of a setting and of a comparison are only tested.
+// Says which rows a page has. Those of a setting, a comparison and the steps are only tested.
 pub spec fn are_rows_of(
   links: [Link],
   fleet: Fleet,
@@ -62,7 +65,7 @@ pub spec fn are_rows_of(
       links.has(:entry(id)) == (Int(id) < setup.entries.size and differs(fleet, id))
     }
     :trials => are_changes(links, setup, chosen)
-    :setting(_) | :comparison(_) => true
+    :setting(_) | :comparison(_) | :steps(_) => true
   }
 }
 
@@ -89,7 +92,11 @@ spec fn are_causes_and_fixes(links: [Link], setup: Setup, id: EntryId, values: V
 
 // The rows aren't left over from another page or model.
 pub spec fn App.is_current(self, fleet: Fleet) -> Bool {
-  are_rows_of(@links, fleet, @page, @model, @shows_hidden)
+  are_rows_of(@links, fleet, @page, @model, @shows_hidden) and match @page {
+    :steps(id) => fleet.models.get(Int(@model)) is some(model)
+      and @steps == steps.find(fleet.setup, id, model.values)
+    else => @steps is none
+  }
 }
 
 pub fn App.new(fleet: Fleet) -> App {
@@ -156,8 +163,10 @@ pub fn App.open_selected(edit self, fleet: Fleet) {
   }
 }
 
-// Returns the changes that are selected, if any are.
+// Returns the page's steps, or the fix that's selected.
 pub fn App.proposal(self) -> Trial? {
+  if @steps is :plan(plan) { return plan.steps }
+
   :fix(fix) = try @selected_link() else return none
   [Change { setting: fix.setting, value: fix.value }]
 }
@@ -194,7 +203,7 @@ pub fn App.undo_trial(edit self, edit fleet: Fleet) {
 // Returns the entry that the page is about, or else the one that's selected.
 pub fn App.subject(self, fleet: Fleet) -> EntryId? {
   match @page {
-    :entry(id) | :comparison(id) => id
+    :entry(id) | :comparison(id) | :steps(id) => id
     :setting(id) if fleet.setup.settings[id].source is :option(entry) => entry
     :menu(_) | :setting(_) | :search(_) | :differences | :trials => if @selected_link()
         is :entry(id) {
@@ -218,7 +227,16 @@ pub fn App.locate(edit self, fleet: Fleet, id: EntryId) {
 fn App.refresh(edit self, fleet: Fleet, wanted: Link?) {
   claim @is_current(fleet)
 
+  @steps = if @page is :steps(id) {
+    steps.find(fleet.setup, id, fleet.models[@model].values)
+  } else {
+    none
+  }
+
   @links = @list_links(fleet)
+
+  // Two rows may have one link, as when an option is set twice.
+  if @selected_link() is some(link) and link == wanted { return }
   @selected = @links.find_where(link => link == wanted) else min(@selected, max(@links.size - 1, 0))
 }
 
@@ -235,6 +253,7 @@ fn App.list_links(self, fleet: Fleet) -> List<Link> {
     :comparison(id) => comparison_links(fleet.setup, id)
     :differences =>
       fleet.setup.entries_where(id => fleet.visibility_differs(id)).map(id => Link.entry(id))
+    :steps(_) => if @steps is :plan(plan) { plan_links(fleet.setup, plan) } else { [] }
     :trials => trial_links(fleet.setup, model)
     :search(query) => search.entries(fleet.setup, query).map(id => Link.entry(id))
       + search.settings_outside_menus(fleet.setup, query).map(id => Link.setting(id))
@@ -249,6 +268,16 @@ fn entry_links(setup: Setup, id: EntryId, model: Model) -> List<Link> {
     explanation.responsible_settings(setup, id, model).map(setting => Link.setting(setting))
   menus = explanation.responsible_menus(setup, id, model).map(menu => Link.entry(menu))
   settings + menus + fixes.find(setup, id, model.values).map(fix => Link.fix(fix))
+}
+
+// A step leads to its option.
+fn plan_links(setup: Setup, plan: Plan) -> List<Link> {
+  options = plan.steps.map(step => {
+    :option(entry) = setup.settings[step.setting].source else panic("a step sets an option")
+    Link.entry(entry)
+  })
+
+  options + plan.side_effects.map(effect => Link.entry(effect.entry))
 }
 
 fn trial_links(setup: Setup, model: Model) -> List<Link> {

@@ -11,6 +11,11 @@ pub spec fn value_after(values: Values, changes: [Change], id: SettingId) -> Int
   if last.setting == id { last.value } else { value_after(values, changes[..changes.size - 1], id) }
 }
 
+pub fn value_in(values: Values, changes: [Change], id: SettingId) -> Int? {
+  last = changes.last_where(change => change.setting == id) else return values.get(id)
+  last.value
+}
+
 pub fn Change.apply(self, edit values: Values) {
   claim every id: SettingId {
     values.get(id) == if id == @setting { @value } else { (old values).get(id) }

@@ -138,6 +138,7 @@ test "a comparison has the plain model's values, stars and underlining" (
 
   conditions = world.rules_around(entry).map(rule => world.written(rule.formula)).join(" ")
   read = numbers(0, setting_count - 1).filter(which => conditions.contains("s{which}"))
-  expect shown.marked_lines().filter(line => line.trim_prefix("* ").starts_with("s")).sorted()
+  rows = shown.marked_lines().filter(line => not line.starts_with("s steps"))
+  expect rows.filter(line => line.trim_prefix("* ").starts_with("s")).sorted()
     == read.map(which => setting_row(world, entry, which)).sorted()
 }

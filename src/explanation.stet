@@ -202,6 +202,6 @@ pub fn fix_count_text(state: Visibility, count: Size) -> Text {
   "{count.with_noun("single setting change", "single setting changes")} would {goal(state)} it."
 }
 
-fn goal(state: Visibility) -> Str {
+pub fn goal(state: Visibility) -> Str {
   if state is :hidden | :maybe_hidden { "reveal" } else { "enable" }
 }

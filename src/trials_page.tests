@@ -82,7 +82,7 @@ fn expected_rows(world: World, saved: Saved, now: Saved) -> List<Text> {
 // Returns the lines of each kind of page, without the marks and hints that only trials bring.
 fn Screen.answers(edit self, entry: EntryId) -> List<Text> {
   var lines = List<Text>()
-  for page in [Page.menu(none), :entry(entry), :comparison(entry), :differences] {
+  for page in [Page.menu(none), :entry(entry), :comparison(entry), :steps(entry), :differences] {
     @open(page)
     for line in @lines() {
       lines.push_unique(line.replace("(tried)", "").replace("u undo", "").words().list().join(" "))

@@ -9,6 +9,7 @@ import ./fleet { Fleet, ModelId }
 import ./menu_page
 import ./search_page
 import ./setting_page
+import ./steps_page
 import ./trials_page
 import ./widgets { muted }
 
@@ -36,12 +37,13 @@ pub fn show(edit app: App, edit fleet: Fleet) {
     :search(query) => search_page.show(edit app, fleet, query)
     :comparison(id) => compare_page.show_entry(edit app, fleet, id)
     :differences => compare_page.show_differences(edit app, fleet)
+    :steps(id) => steps_page.show(edit app, fleet, id)
     :trials => trials_page.show(edit app, fleet)
   }
 
   // In a search, letters are typed into the query.
   if app.page is not :search(_) {
-    trial_keys(edit app, edit fleet)
+    step_and_trial_keys(edit app, edit fleet)
     letter_keys(edit app, fleet)
   }
 
@@ -50,8 +52,14 @@ pub fn show(edit app: App, edit fleet: Fleet) {
 }
 
 // These have a line of hints to themselves, since the other is full at 80 columns.
-fn trial_keys(edit app: App, edit fleet: Fleet) {
+fn step_and_trial_keys(edit app: App, edit fleet: Fleet) {
   var hints = List<Run>()
+  if app.page is not :steps(_)
+      and app.subject(fleet) is some(id)
+      and is_pressed('s', "steps", edit hints) {
+    app.visit(fleet, :steps(id))
+  }
+
   if app.page is :setting(_) {
     if is_pressed('t', "try a value", edit hints) { app.question = Question {} }
   } else if app.subject(fleet) is some(id) and fleet.setup.entries[id].kind is :option(setting) {

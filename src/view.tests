@@ -39,6 +39,7 @@ const keys: List<Text> = [
   "u",
   "v",
   "w",
+  "s",
   "?",
   "\x1b[F",
   "\x1b[6~",
@@ -56,7 +57,7 @@ test "no keys cause a panic or a stray selection, at any size" (
   }
 }
 
-const moves: List<Text> = ["\r", "\t", down, screen.escape, "e", "m", "c", "d", "\x1b[F"]
+const moves: List<Text> = ["\r", "\t", down, screen.escape, "e", "m", "c", "d", "s", "\x1b[F"]
 
 // A list scrolls to its selection, so only a page whose first row is selected is compared.
 test "how the last page was scrolled never shows on the next, or on the next model" {
@@ -82,13 +83,13 @@ const delay_fix = "\t/usb\r{down.repeat(3)}"
 test "t tries a fix, and u takes it back" {
   var shown = after(delay_fix)
   before = shown.lines()
-  expect shown.lines().has("v value t try w what changed")
+  expect shown.lines().has("s steps v value t try w what changed")
     and not shown.shows("u undo")
     and not shown.shows("tried")
 
   shown.press("t")
   expect shown.shows("It is shown on travel-13")
-    and shown.lines().has("v value u undo w what changed")
+    and shown.lines().has("s steps v value u undo w what changed")
   expect after("{delay_fix}td").shows("USB Boot Startup shown shown may be hidden")
 
   shown.press("u\x1b[F")
@@ -107,7 +108,7 @@ test "a fix that no tester could make can be tried" {
 }
 
 test "every page marks a tried model, whichever model is chosen" {
-  keys_to_page = each("", "m", "c", "d", "/", "{down}\r", escape)
+  keys_to_page = each("", "m", "c", "d", "s", "w", "/", "{down}\r", escape)
   expect after("{delay_fix}t{keys_to_page}").shows("office-14 [travel-13 (tried)] prototype")
   expect after("{delay_fix}t{keys_to_page}\t").shows("office-14 travel-13 (tried) [prototype]")
 }

@@ -4,7 +4,7 @@ import extra/term_ui as ui
 import extra/tui { Run, Style }
 import ./condition { Values }
 import ./fleet { Model }
-import ./setup { EntryId, SettingId, Setup }
+import ./setup { EntryId, Setting, SettingId, Setup }
 import ./visibility { Visibility }
 
 pub const muted = Style { dim: true }
@@ -92,9 +92,12 @@ pub fn scroll_keys(name: Str, rows: Size) {
 }
 
 // A missing value is shown as ?, which can't be mistaken for a choice.
+pub fn text_of(setting: Setting, value: Int?) -> Text {
+  setting.domain.value_text(value else return "?")
+}
+
 pub fn value_text(setup: Setup, id: SettingId, values: Values) -> Text {
-  value = values.get(id) else return "?"
-  setup.settings[id].domain.value_text(value)
+  text_of(setup.settings[id], values.get(id))
 }
 
 // Returns text such as "fast_boot = on, tpm = ?".

@@ -155,6 +155,6 @@ pub fn Puzzle.next_options(self, values: Values, edit budget: Budget) -> List<Se
 
 // Prefers the settings with the fewest readers, since those bring in the fewest other options.
 fn Puzzle.obstacles(self, lock: Lock, values: Values, edit budget: Budget) -> List<SettingId>? {
-  budget.spend(4 * lock.cost)
+  budget.spend(8 + 2 * lock.cost)
   lock.need.obstacles(values, id => 1 + (@readers.get(id)?.size else 0))
 }

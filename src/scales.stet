@@ -1,10 +1,11 @@
 // Chooses a few values for each option to stand for all that it allows.
 import ./budget { Budget }
 import ./condition { Comparison, Values }
-import ./puzzle { Puzzle }
+import ./need { Need }
+import ./puzzle { Lock, Puzzle }
 import ./setup { Domain, SettingId, Setup }
 
-// No comparison tells apart two values of one class.
+// Nothing in the puzzle tells apart two values of one class.
 pub data Candidate { value: Int, class: Int }
 
 // The values to try, each with its class. Numbers that are compared with each other, directly or
@@ -26,7 +27,9 @@ pub fn Scales.new(
   reach: Int,
   edit budget: Budget,
 ) -> Scales {
-  comparisons = comparisons_by_option(puzzle, edit budget)
+  locks = [puzzle.goal] + puzzle.locks.values()
+  budget.spend(locks.sum(lock => 16 + 8 * lock.cost))
+  (comparisons, tests) = (comparisons_by_option(locks), tests_by_option(locks))
   var all = Scales {}
   for option, _ in comparisons {
     if all.scale_of.has(option) { continue }
@@ -45,7 +48,7 @@ pub fn Scales.new(
     classes = if is_linked {
       Map.of(numbers, n => (n, n))
     } else {
-      classify(numbers, comparisons[option])
+      classify(option, numbers, tests[option], edit budget)
     }
 
     all.scales.push(Scale { classes, is_linked })
@@ -54,10 +57,9 @@ pub fn Scales.new(
   all
 }
 
-fn comparisons_by_option(puzzle: Puzzle, edit budget: Budget) -> Map<SettingId, List<Comparison>> {
+fn comparisons_by_option(locks: [Lock]) -> Map<SettingId, List<Comparison>> {
   var found = Map<SettingId, List<Comparison>>()
-  for lock in [puzzle.goal] + puzzle.locks.values() {
-    budget.spend(4 * lock.cost)
+  for lock in locks {
     for (comparison, _) in lock.need.answers() {
       for option in comparison.settings() { found.get_or_insert(option, []).push(comparison) }
     }
@@ -102,32 +104,56 @@ fn around(landmarks: Set<Int>, reach: Int, edit budget: Budget) -> List<Int> {
   numbers.keys().sorted()
 }
 
-// Takes numbers in order. `<` and its like cut them into bands, and each band is a class, named
-// after its lowest number. One that `==` or `!=` singles out is a class by itself.
-fn classify(numbers: [Int], comparisons: [Comparison]) -> Map<Int, Int> {
-  var singled_out = Set<Int>(), band_starts = Set<Int>(), band_ends = Set<Int>()
-  for comparison in comparisons {
-    number = fixed_number(comparison) else continue
-    if comparison.relation is :equal | :unequal {
-      singled_out.add(number)
-    } else if (comparison.relation is :below | :at_least) == (comparison.left is :setting(_)) {
-      band_starts.add(number)
-    } else {
-      band_ends.add(number)
+// Returns the largest parts of the needs that read just one option, by that option.
+fn tests_by_option(locks: [Lock]) -> Map<SettingId, List<Need>> {
+  var tests = Map<SettingId, List<Need>>()
+  for lock in locks {
+    if find_tests(lock.need, edit tests) is some(option) {
+      tests.get_or_insert(option, []).push(lock.need)
     }
   }
 
-  var classes = Map<Int, Int>(), band: Int? = none
-  for number in numbers {
-    if band_starts.has(number) { band = none }
-    if singled_out.has(number) {
-      classes[number] = number
-    } else {
-      class = band else number
-      (classes[number], band) = (class, class)
-    }
+  tests
+}
 
-    if band_ends.has(number) { band = none }
+// Returns the option if the whole need reads just one, and otherwise adds its parts that do.
+fn find_tests(whole: Need, edit tests: Map<SettingId, List<Need>>) -> SettingId? {
+  match whole {
+    :answer(comparison, _) => {
+      options = comparison.settings()
+      if options.all(option => option == options[0]) { options[0] } else { none }
+    }
+    :all_of(parts) | :any_of(parts) => {
+      var groups = Map<SettingId, List<Need>>()
+      for part in parts {
+        if find_tests(part, edit tests) is some(option) {
+          groups.get_or_insert(option, []).push(part)
+        }
+      }
+
+      for option, group in groups {
+        if group.size == parts.size { return option }
+        tests.get_or_insert(option, [])
+          .push(if whole is :all_of(_) { :all_of(group) } else { :any_of(group) })
+      }
+
+      none
+    }
+  }
+}
+
+// Numbers that pass the same tests are in one class.
+fn classify(
+  option: SettingId,
+  numbers: [Int],
+  tests: [Need],
+  edit budget: Budget,
+) -> Map<Int, Int> {
+  budget.spend(numbers.size * tests.sum(test => test.answers().size))
+  var classes = Map<Int, Int>(), by_results = Map<List<Bool>, Int>(), values = Values()
+  for number in numbers {
+    values[option] = number
+    classes[number] = by_results.get_or_insert(tests.map(test => test.is_met(values)), number)
   }
 
   classes

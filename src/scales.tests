@@ -19,10 +19,11 @@ fn tried(condition: Str, saved: Str, reach: Int = 1) -> (List<Int>, Bool) {
   (candidates.map(candidate => candidate.value), scales.leaves_out_values(n, domain, candidates))
 }
 
-test "a wide range has one value for each way that its comparisons can come out" {
+test "a wide range has one value for each way that the conditions can come out" {
   expect tried("n < 4096", "n = 7") == ([7, 4096], false)
-  expect tried("n <= 10 or n > 90", "n = 99") == ([99, 90, 10], false)
-  expect tried("n == 5 or n == 6", "n = 6") == ([6, 5, 7], false)
+  expect tried("n <= 10 or n > 90", "n = 99") == ([99, 90], false)
+  expect tried("n == 5 or n == 6", "n = 6") == ([6, 7], false)
+  expect tried("n <= 10 or (n > 90 and m == 20)", "n = 99\nm = 20") == ([99, 90, 10], false)
   expect tried("n != 0x7FFFFFFFFFFFFFFF", "") == ([0, Int.max_value()], false)
 }
 

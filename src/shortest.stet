@@ -16,7 +16,7 @@ type Route { steps: List<Change>, position: Position }
 type Finding { steps: List<Change>?, is_exact: Bool }
 
 // What it costs to look a position up and keep it, apart from its size.
-const position_cost = 20
+const position_cost = 50
 
 // Returns none if no steps would work. The goal mustn't be met already.
 pub fn steps(setup: Setup, puzzle: Puzzle, values: Values, edit budget: Budget) -> List<Change>? {

@@ -75,7 +75,7 @@ test "it gives up, and doesn't say that no steps would work, if it can't try eno
     == "impossible"
   expect steps_to_go(low_and_high("0..1000000", always_hides), "lo = 10\nhi = 5") == "gave_up"
 
-  for limit in 0..1500 by 10 {
+  for limit in 0..3000 by 10 {
     expect steps_to_go(lock_and_size, "size = 0", limit) is "gave_up" | "lock=off size=4096 lock=on"
   }
 }
@@ -90,6 +90,17 @@ test "many wide ranges that all have to change don't make it give up" {
   menus = "option lock \"Lock\": off, on\n{sizes}\naction \"Go\"\n hide if {rule}"
   expect steps_to_go(menus, "lock = on\n{numbered(40, at => "s{at} = 0")}")
     == "lock=off {numbered(40, at => "s{at}=4096", " ")} lock=on"
+}
+
+test "nor do wide ranges that each work in many places" {
+  sizes = numbered(8, at => "option s{at} \"S\": 0..0xFFFFFFFFFFFF")
+  rules = numbered(8, at => {
+    windows = numbered(30, k => "s{at} >= {k + 1}000 and s{at} < {k + 1}010", " or ")
+    " hide if not ({windows})"
+  })
+
+  expect steps_to_go("{sizes}\naction \"Go\"\n{rules}", numbered(8, at => "s{at} = 1400"))
+    == numbered(8, at => "s{at}=1009", " ")
 }
 
 test "nor does a long chain of options that each unlock the next" {

@@ -9,7 +9,7 @@ import ./setup { Effect, EntryId, SettingId, Setup }
 import ./shortest
 import ./visibility { Visibility, is_free_of, verdict }
 
-// README.md gives this limit, and test/large.stet checks that it's reached within two seconds.
+// README.md gives this limit, and test/large_steps.stet checks that it takes under two seconds.
 pub const work_limit = 50_000_000
 
 pub type Answer = plan(Plan) | already_shown | impossible | gave_up

@@ -42,6 +42,14 @@ pub fn Running.press(edit self, keys: Str, then_shows: Str) {
   @wait_for(then_shows)
 }
 
+// The same, but the answer has to come within the two seconds that a search for steps may take.
+pub fn Running.press_promptly(edit self, keys: Str, then_shows: Str) {
+  start = Clock.monotonic()
+  @press(keys, then_shows)
+  taken = Clock.monotonic() - start
+  if taken > 2s { panic("it took {taken} to show {then_shows}") }
+}
+
 pub fn Running.quit(edit self) {
   @send("q")
   terminal = Exec.stream(@child, :input) else panic("it has no terminal")

@@ -41,5 +41,11 @@ fn main() {
   program.press("c", "Compare Menu 0 > Option 1")
   program.press("d", "Models 1 to 3 of 30")
   program.press("/option 19999\r", "Menu 199 > Option 19999")
+  program.press("/needle\r", "It is hidden on m0")
+  program.press_promptly("s", "1 step would reveal it")
+  program.press_promptly("t", "[m0 (tried)]")
+  program.press_promptly("w", "from 1 to 500")
+  program.press_promptly("\rt?\r", "it's missing")
+  program.press_promptly("uuw", "Nothing differs")
   program.quit()
 }

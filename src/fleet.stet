@@ -20,7 +20,7 @@ pub type Model {
   pub readonly name: Text,
   pub readonly saved: Frozen<Values>,
   pub readonly trials: List<Trial>,
-  pub readonly values: Values,
+  pub readonly values: Frozen<Values>,
   pub readonly is_tried: Bool,
   visibilities: List<Visibility>,
 }
@@ -29,7 +29,7 @@ pub type Model {
     @values.get(id) == value_after(@saved, @trials.flat_map(trial => trial), id)
   }
 
-  claim @is_tried == (@values != @saved.value)
+  claim @is_tried == (@values.value != @saved.value)
 
 // The model's stored visibilities are the ones that its values give in these menus.
 pub spec fn Model.is_for(self, setup: Setup) -> Bool {
@@ -40,7 +40,7 @@ pub spec fn Model.is_for(self, setup: Setup) -> Bool {
 
 // Takes each model's name and saved values.
 pub fn Fleet.new(take setup: Setup, take saved: List<(Text, Values)>) -> Fleet {
-  claim result.models.map(model => (model.name, model.values)) == old saved
+  claim result.models.map(model => (model.name, model.values.value)) == old saved
   claim every model in result.models { model.trials.is_empty() }
 
   var models = List<Frozen<Model>>()
@@ -59,9 +59,10 @@ fn Model.new(
 ) -> Model {
   claim result.is_for(setup)
 
-  values = changes.applied(saved, trials.flat_map(trial => trial))
+  made = trials.flat_map(trial => trial)
+  values = if made.is_empty() { saved } else { Frozen.of(changes.applied(saved, made)) }
   visibilities = List.filled_by(setup.entries.size, at => visibility.of(setup, EntryId(at), values))
-  Model { name, is_tried: values != saved.value, saved, trials, values, visibilities }
+  Model { name, is_tried: values.value != saved.value, saved, trials, values, visibilities }
 }
 
 // Nothing differs between the two fleets but one model's trials, and what follows from those.
@@ -78,14 +79,14 @@ pub spec fn is_same_but_for_trials(a: Fleet, b: Fleet, id: ModelId) -> Bool {
 pub fn Fleet.try_out(edit self, id: ModelId, trial: Trial) {
   claim is_same_but_for_trials(old self, self, id)
   claim @models[id].trials
-    == if changes.applied(old @models[id].values, trial) == old @models[id].values {
+    == if changes.applied(old @models[id].values, trial) == old @models[id].values.value {
       old @models[id].trials
     } else {
       old @models[id].trials + [trial]
     }
 
   model = @models[id]
-  if changes.applied(model.values, trial) != model.values {
+  if changes.applied(model.values, trial) != model.values.value {
     @set_trials(id, model.trials + [trial])
   }
 }

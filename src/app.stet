@@ -70,14 +70,15 @@ pub spec fn are_rows_of(
 }
 
 spec fn are_changes(links: [Link], setup: Setup, model: Model) -> Bool {
-  every link: Link {
-    links.has(link) == match link {
-      :setting(id) => Int(id) < setup.settings.size and model.values.get(id) != model.saved.get(id)
-      :entry(id) => Int(id) < setup.entries.size
-        and verdict(setup, id, model.values) != verdict(setup, id, model.saved)
-      else => false
+  (every id: SettingId {
+    links.has(:setting(id))
+      == (Int(id) < setup.settings.size and model.values.get(id) != model.saved.get(id))
+  })
+    and every id: EntryId {
+      links.has(:entry(id))
+        == (Int(id) < setup.entries.size
+          and verdict(setup, id, model.values) != verdict(setup, id, model.saved))
     }
-  }
 }
 
 spec fn are_causes_and_fixes(links: [Link], setup: Setup, id: EntryId, values: Values) -> Bool {
@@ -284,11 +285,16 @@ fn trial_links(setup: Setup, model: Model) -> List<Link> {
   proved require model.is_for(setup)
   claim are_changes(result, setup, model)
 
-  settings = List
-    .filled_by(setup.settings.size, at => SettingId(at))
-    .filter(id => model.values.get(id) != model.saved.get(id))
-  entries = setup.entries_where(id => model.visibility(id) != visibility.of(setup, id, model.saved))
-  settings.map(id => Link.setting(id)) + entries.map(id => Link.entry(id))
+  var links = List<Link>()
+  for id: SettingId, _ in setup.settings {
+    if model.values.get(id) != model.saved.get(id) { links.push(:setting(id)) }
+  }
+
+  for id: EntryId, _ in setup.entries {
+    if model.visibility(id) != visibility.of(setup, id, model.saved) { links.push(:entry(id)) }
+  }
+
+  links
 }
 
 // A setting's own option comes first, if it has one.

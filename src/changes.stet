@@ -12,8 +12,16 @@ pub spec fn value_after(values: Values, changes: [Change], id: SettingId) -> Int
 }
 
 pub fn value_in(values: Values, changes: [Change], id: SettingId) -> Int? {
-  last = changes.last_where(change => change.setting == id) else return values.get(id)
-  last.value
+  claim result == value_after(values, changes, id)
+
+  var value: Int? = values.get(id)
+  for at, change in changes {
+    invariant value == value_after(values, changes[..at], id)
+
+    if change.setting == id { value = change.value }
+  }
+
+  value
 }
 
 pub fn Change.apply(self, edit values: Values) {
@@ -35,4 +43,18 @@ pub fn applied(values: Values, changes: [Change]) -> Values {
   }
 
   after
+}
+
+// Changes add up: it's the same whether they're made all at once, or one list after the other.
+pub proof fn changes_add_up(values: Values, first: [Change], between: Values, second: [Change]) {
+  require every id: SettingId { between.get(id) == value_after(values, first, id) }
+  claim every id: SettingId {
+    value_after(values, first + second, id) == value_after(between, second, id)
+  }
+
+  decreases second.size
+
+  if second.size > 0 {
+    changes_add_up(values, first, between, second[..second.size - 1])
+  }
 }

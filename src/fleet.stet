@@ -85,7 +85,17 @@ pub fn Fleet.try_out(edit self, id: ModelId, trial: Trial) {
       old @models[id].trials + [trial]
     }
 
+  claim every setting: SettingId {
+    @models[id].values.get(setting) == value_after(old @models[id].values, trial, setting)
+  }
+
   model = @models[id]
+  proof changes.changes_add_up(
+    model.saved,
+    model.trials.flat_map(made => made),
+    model.values,
+    trial,
+  )
   if changes.applied(model.values, trial) != model.values.value {
     @set_trials(id, model.trials + [trial])
   }
@@ -101,6 +111,15 @@ pub fn Fleet.undo_trial(edit self, id: ModelId) {
 
 fn Fleet.set_trials(edit self, id: ModelId, take trials: List<Trial>) {
   @models[id] = Frozen.of(Model.new(@models[id].name, @models[id].saved, trials, @setup))
+}
+
+// Once a trial is undone, the model has the trials that it had before, and so all the same answers.
+pub proof fn undoing_leaves_no_trace(setup: Setup, before: Model, after: Model, id: EntryId) {
+  require identical(before.saved, after.saved), before.trials == after.trials
+  claim every setting: SettingId { before.values.get(setting) == after.values.get(setting) }
+  claim verdict(setup, id, before.values) == verdict(setup, id, after.values)
+
+  visibility.same_parts_same_verdict(setup, id, before.values, after.values)
 }
 
 pub fn Model.visibility(self, id: EntryId) -> Visibility { @visibilities[Int(id)] }

@@ -97,26 +97,47 @@ pub fn Need.answers(self) -> List<(Comparison, Truth)> {
   }
 }
 
+// The need isn't met, and won't be until one of these settings changes.
+pub spec fn is_blocked_by(need: Need, values: Values, settings: [SettingId]) -> Bool {
+  not meets(values, need) and every later: Values {
+    if meets(later, need) {
+      any id in settings { later.get(id) != values.get(id) }
+    }
+  }
+}
+
 // Returns none if the need is met, and otherwise settings of which at least one has to change.
 // Where there's a choice, it takes those that weigh least.
 pub fn Need.obstacles(self, values: Values, weight: fn(SettingId) -> Int) -> List<SettingId>? {
-  claim (result is none) == meets(values, self)
   claim if result is some(settings) {
-    every later: Values {
-      if meets(later, self) {
-        any id in settings { later.get(id) != values.get(id) }
-      }
-    }
+    is_blocked_by(self, values, settings)
+  } else {
+    meets(values, self)
   }
 
   match self {
     :answer(comparison, _) => if @is_met(values) { none } else { comparison.settings() }
-    :all_of(parts) => try parts
-      .filter_map(part => part.obstacles(values, weight))
-      .min_by(found => found.sum(weight))
+    :all_of(parts) => {
+      var choices = List<List<SettingId>>()
+      for at, part in parts {
+        invariant every found in choices { is_blocked_by(self, values, found) }
+        invariant if choices.is_empty() {
+          every done in parts[..at] { meets(values, done) }
+        }
+
+        if part.obstacles(values, weight) is some(found) { choices.push(found) }
+      }
+
+      try choices.min_by(found => found.sum(weight))
+    }
     :any_of(parts) => {
       var found = List<SettingId>()
-      for part in parts { found.append(try part.obstacles(values, weight)) }
+      for at, part in parts {
+        invariant every done in parts[..at] { is_blocked_by(done, values, found) }
+
+        found.append(try part.obstacles(values, weight))
+      }
+
       found
     }
   }

@@ -1,13 +1,15 @@
 // Gives the steps that a tester can take in a model's menus to reveal or enable an entry. The
 // search only proposes them, and they're checked here against the menus' own rules.
+part proofs/steps
+
 import ./budget { Budget }
 import ./changes { Change, value_after }
-import ./condition { Values }
+import ./condition { Values, fills_in }
 import ./fixes
 import ./puzzle { Puzzle }
 import ./setup { Effect, EntryId, SettingId, Setup }
 import ./shortest
-import ./visibility { Visibility, is_free_of, verdict }
+import ./visibility { Visibility, is_free_of, verdict, verdict_stands }
 
 // README.md gives this limit, and test/large_steps.stet checks that it takes under two seconds.
 pub const work_limit = 50_000_000
@@ -28,23 +30,22 @@ pub spec fn could_follow(now: Values, values: Values, steps: [Change]) -> Bool {
   }
 }
 
-// The step sets an option that's shown to a value that it allows.
-pub spec fn can_take(setup: Setup, now: Values, step: Change) -> Bool {
+// The step sets an option to a value that it allows. After the earlier steps that option is shown,
+// whatever the missing values are.
+pub spec fn can_be_taken(setup: Setup, values: Values, earlier: [Change], step: Change) -> Bool {
   setup.settings.get(Int(step.setting)) is some(setting)
-    and setting.source is :option(own)
-    and verdict(setup, own, now) == :shown
     and step.value is some(value)
     and setting.domain.allows(value)
+    and setting.source is :option(own)
+    and every now: Values {
+      if could_follow(now, values, earlier) { verdict(setup, own, now) == :shown }
+    }
 }
 
-// Whatever the missing values are, each step can be taken in its turn, and then nothing hides the
-// entry. If nothing did before, then nothing grays it out either.
+// Each step can be taken in its turn, and then nothing hides the entry, whatever the missing values
+// are. If nothing hid it before, then nothing grays it out either.
 pub spec fn work(setup: Setup, id: EntryId, values: Values, steps: [Change]) -> Bool {
-  (every at, step in steps {
-    every now: Values {
-      if could_follow(now, values, steps[..at]) { can_take(setup, now, step) }
-    }
-  })
+  (every k in 0..steps.size { can_be_taken(setup, values, steps[..k], steps[k]) })
     and every now: Values {
       if could_follow(now, values, steps) {
         is_free_of(setup, id, :hide, now)
@@ -56,7 +57,8 @@ pub spec fn work(setup: Setup, id: EntryId, values: Values, steps: [Change]) -> 
 pub fn find(setup: Setup, id: EntryId, values: Values, limit: Int = work_limit) -> Answer {
   claim (result is :already_shown) == (verdict(setup, id, values) == :shown)
   claim if result is :plan(plan) {
-    work(setup, id, values, plan.steps) and foretells(setup, id, values, plan)
+    work(setup, id, values, plan.steps)
+      and foretells(setup, id, values, changes.applied(values, plan.steps), plan)
   }
 
   before = visibility.of(setup, id, values)
@@ -68,47 +70,73 @@ pub fn find(setup: Setup, id: EntryId, values: Values, limit: Int = work_limit) 
   found = shortest.steps(setup, puzzle, values, edit budget) catch _ { return :gave_up }
   steps = found else return :impossible
   if not check(setup, id, values, steps) { panic("the search finds only steps that work") }
-  :plan(plan_of(setup, id, values, steps))
+  :plan(plan_of(setup, id, values, changes.applied(values, steps), steps))
 }
 
 fn check(setup: Setup, id: EntryId, values: Values, steps: [Change]) -> Bool {
   claim if result { work(setup, id, values, steps) }
 
-  var now = copy values
-  for step in steps {
+  var known = copy values
+  for at, step in steps {
+    invariant are_values_after(known, values, steps[..at])
+    invariant every k in 0..at { can_be_taken(setup, values, steps[..k], steps[k]) }
+
     setting = setup.settings[step.setting]
     (:option(own), some(value)) = (setting.source, step.value) else return false
-    if visibility.of(setup, own, now) != :shown or not setting.domain.allows(value) { return false }
-    step.apply(edit now)
+    if visibility.of(setup, own, known) != :shown or not setting.domain.allows(value) {
+      return false
+    }
+
+    proof no_guess_is_needed(setup, own, values, steps[..at], known)
+    prove can_be_taken(setup, values, steps[..at], step)
+    step.apply(edit known)
   }
 
-  fixes.is_cure(visibility.of(setup, id, values), visibility.of(setup, id, now))
+  proof no_guess_is_needed(setup, id, values, steps, known)
+  fixes.is_cure(visibility.of(setup, id, values), visibility.of(setup, id, known))
 }
 
-// The plan says just what trying its steps would do to the entry, and to every other.
-pub spec fn foretells(setup: Setup, id: EntryId, values: Values, plan: Plan) -> Bool {
-  after = changes.applied(values, plan.steps)
-  plan.outcome == verdict(setup, id, after) and every effect: SideEffect {
-    plan.side_effects.has(effect)
-      == (Int(effect.entry) < setup.entries.size
-        and effect.entry != id
-        and effect.before == verdict(setup, effect.entry, values)
+// The plan says just what going from one set of values to the other does to the entry, and to the
+// rest.
+pub spec fn foretells(
+  setup: Setup,
+  id: EntryId,
+  before: Values,
+  after: Values,
+  plan: Plan,
+) -> Bool {
+  plan.outcome == verdict(setup, id, after)
+    and (every effect in plan.side_effects {
+      effect.before == verdict(setup, effect.entry, before)
         and effect.after == verdict(setup, effect.entry, after)
-        and effect.before != effect.after)
-  }
+    })
+    and every other: EntryId {
+      (any effect in plan.side_effects { effect.entry == other })
+        == (Int(other) < setup.entries.size
+          and other != id
+          and verdict(setup, other, before) != verdict(setup, other, after))
+    }
 }
 
-fn plan_of(setup: Setup, id: EntryId, values: Values, take steps: List<Change>) -> Plan {
-  claim result.steps == old steps and foretells(setup, id, values, result)
+fn plan_of(
+  setup: Setup,
+  id: EntryId,
+  before: Values,
+  after: Values,
+  take steps: List<Change>,
+) -> Plan {
+  claim result.steps == old steps and foretells(setup, id, before, after, result)
 
-  after = changes.applied(values, steps)
-  side_effects = setup
-    .entries_where(entry => entry != id)
-    .map(entry => SideEffect {
+  var side_effects = List<SideEffect>()
+  for entry: EntryId, _ in setup.entries {
+    effect = SideEffect {
       entry,
-      before: visibility.of(setup, entry, values),
+      before: visibility.of(setup, entry, before),
       after: visibility.of(setup, entry, after),
-    })
-    .filter(effect => effect.before != effect.after)
+    }
+
+    if entry != id and effect.before != effect.after { side_effects.push(effect) }
+  }
+
   Plan { steps, outcome: visibility.of(setup, id, after), side_effects }
 }

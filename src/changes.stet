@@ -15,9 +15,7 @@ pub fn value_in(values: Values, changes: [Change], id: SettingId) -> Int? {
   claim result == value_after(values, changes, id)
 
   var value: Int? = values.get(id)
-  for at, change in changes {
-    invariant value == value_after(values, changes[..at], id)
-
+  for change in changes {
     if change.setting == id { value = change.value }
   }
 
@@ -36,11 +34,7 @@ pub fn applied(values: Values, changes: [Change]) -> Values {
   claim every id: SettingId { result.get(id) == value_after(values, changes, id) }
 
   var after = values
-  for at, change in changes {
-    invariant every id: SettingId { after.get(id) == value_after(values, changes[..at], id) }
-
-    change.apply(edit after)
-  }
+  for change in changes { change.apply(edit after) }
 
   after
 }

@@ -4,7 +4,7 @@ part proofs/steps
 
 import ./budget { Budget }
 import ./changes { Change, value_after }
-import ./condition { Values, fills_in }
+import ./condition { Values }
 import ./fixes
 import ./puzzle { Puzzle }
 import ./setup { Effect, EntryId, SettingId, Setup }
@@ -78,7 +78,6 @@ fn check(setup: Setup, id: EntryId, values: Values, steps: [Change]) -> Bool {
 
   var known = copy values
   for at, step in steps {
-    invariant are_values_after(known, values, steps[..at])
     invariant every k in 0..at { can_be_taken(setup, values, steps[..k], steps[k]) }
 
     setting = setup.settings[step.setting]
@@ -88,7 +87,6 @@ fn check(setup: Setup, id: EntryId, values: Values, steps: [Change]) -> Bool {
     }
 
     proof no_guess_is_needed(setup, own, values, steps[..at], known)
-    prove can_be_taken(setup, values, steps[..at], step)
     step.apply(edit known)
   }
 

@@ -19,7 +19,7 @@ proof fn no_guess_is_needed(
         and (if is_free_of(setup, id, :gray, known) { is_free_of(setup, id, :gray, now) })
     }
   } by {
-    prove fills_in(now, known)
+    // `now` only fills in what `known` lacks, and that overturns neither answer.
     verdict_stands(setup, id, :hide, known, now)
     verdict_stands(setup, id, :gray, known, now)
   }

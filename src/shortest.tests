@@ -163,3 +163,22 @@ test "the steps are a plain search's, where options lock each other" (seed: u64)
     expect_plain_answer(fleet.setup, id, fleet.models[0].values)
   }
 }
+
+// Three numbers have to end up in a row, so the values that work are seldom beside a fixed one.
+test "the steps are a plain search's, where numbers have to line up" (seed: u64) {
+  var rng = random.new(seed), menus = "", saved = ""
+  for at in 0..3 {
+    (low, high) = (rng.below(5), 8 + rng.below(7))
+    menus.add(
+      "option s{at} \"S\": {low}..{high}\n{drawn_rules(rng.below(2), [14, 14, 14], edit rng)}"
+    )
+    if rng.below(6) > 0 { saved.add("s{at} = {[low, high][rng.below(2)]}\n") }
+  }
+
+  sign = ["<=", ">="][rng.below(2)]
+  start = ["false", "s0 {sign} {rng.below(15)}"][rng.below(2)]
+  end = ["false", "not s2 {sign} {rng.below(15)}"][rng.below(2)]
+  menus.add("action \"Go\"\n  hide if {start} or s1 {sign} s0 or s2 {sign} s1 or {end}")
+  fleet = samples.fleet_of(menus, [("x", saved)])
+  expect_plain_answer(fleet.setup, EntryId(3), fleet.models[0].values)
+}

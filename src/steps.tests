@@ -61,12 +61,19 @@ test "numbers that are compared with each other move no further than they have t
   expect steps_to_go(menus, "lo = 10\nhi = 5") == "lo=50 hi=51"
 }
 
-test "numbers line up beside a fixed one, as far as there's room" {
-  menus = "{["a", "b", "c", "d"].map(n => "option {n} \"N\": 0..1000\n").join("")}action \"Go\"\n"
-    + " hide if not (a > 500 and b > a and c > b and d > c and d < LIMIT)"
-  saved = "a = 0\nb = 0\nc = 0\nd = 0"
-  expect steps_to_go(menus.replace("LIMIT", "505"), saved, work_limit).words().list().sorted()
-    == ["a=501", "b=502", "c=503", "d=504"]
+// Returns the steps, in order of their names, that make this true of four numbers that start at 0.
+fn lined_up(condition: Str, high: Int) -> Text {
+  options = ["a", "b", "c", "d"].map(name => "option {name} \"N\": 0..{high}\n").join("")
+  menus = "{options}action \"Go\"\n hide if not ({condition})"
+  steps_to_go(menus, "a = 0\nb = 0\nc = 0\nd = 0", work_limit).words().list().sorted().join(" ")
+}
+
+// Numbers line up beside a fixed one, as far as there's room.
+test lined_up {
+  "a > 500 and b > a and c > b", 1000                       => "a=501 b=502 c=503"
+  "a > 500 and b > a and c > b and d > c and d < 505", 1000 => "a=501 b=502 c=503 d=504"
+  "a > 0 and b > a and c > b and d > c", 4                  => "a=1 b=2 c=3 d=4"
+  "a > 0 and b > a and c > b and d > c", 3                  => "impossible"
 }
 
 test "it gives up, and doesn't say that no steps would work, if it can't try enough" {

@@ -137,7 +137,9 @@ test "all that a page has on a vast screen can be read on a small one" (
   columns: Columns,
 ) {
   fleet = lengths.fleet()
-  for keys in ["/deep", "/lock", "/deep\r", "/lock\r", "/deep\rm", "/deep\rc", "d", "/deep\rs"] {
+  for keys in [
+    "/lock\rt?\rw", "/deep", "/lock", "/deep\r", "/lock\r", "/deep\rm", "/deep\rc", "d", "/deep\rs",
+  ] {
     var vast = screen.start(fleet, (800, 40)), seen = Set<Text>()
     vast.press(keys)
     for model in 0..fleet.models.size {

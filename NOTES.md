@@ -29,6 +29,8 @@
 - A search for steps gives up within two seconds, after a fixed amount of work and not by the clock. Neither options with no bearing on the entry, nor wide ranges that are compared only with fixed numbers, make it give up.
 - Trials add up, belong to one model and last until the program ends. Every page answers as if that model's file held the tried values.
 - A model is marked as tried just while its values differ from its file. Trials that cancel out leave no mark, but `u` still undoes each of them.
+- If the models' names don't fit at the top, the other tried models are counted on a line below the present one, and named as far as there's room.
+- On the page of steps, `c`, `m` and `v` are about the entry that the steps are for, and Enter is about the selected row.
 - A tried value that isn't allowed is refused, and the question stays open for another. One that changes nothing closes it, and is no trial. Tab doesn't switch model while it's open.
 - `w` lists settings in the order that the description declares them.
 - `c` and `d` show as many neighboring models as fit, including the present one.

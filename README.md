@@ -1,6 +1,6 @@
 # Hidden Setup Options
 
-Browses a laptop's firmware menus as each model would show them, and explains which conditions hide or gray out each option. It runs full screen in a terminal, and only reads its files.
+Browses a laptop's firmware menus as each model would show them, explains which conditions hide or gray out each option, and gives the steps that bring one back. It runs full screen in a terminal, and only reads its files.
 
 Build it, and then give it a description of the menus and each model's saved settings:
 
@@ -22,7 +22,25 @@ USB Boot has vanished on travel-13. Press Tab to choose that model, type `/usb` 
 | `m` | Go to the entry's place in the menus |
 | `c` | Compare the entry, and the settings that it depends on, across models |
 | `d` | List every entry whose visibility differs between models |
-| `q`, Ctrl-C | Quit. In a search, `q` is just a letter |
+| `s` | Give the steps that would reveal or enable the entry |
+| `v` | Open an option's setting, with its value on each model |
+| `t` | Try the selected fix, or all the steps. On a setting's page, ask for a value to try |
+| `u` | Undo the model's last trial |
+| `w` | List what the model's trials changed |
+| `q`, Ctrl-C | Quit |
+
+In a search, letters are just typed. The foot of each page gives the keys that apply there.
+
+## Steps and trials
+A fix is one change, which a tester may not be able to make. `s` gives the fewest steps that they can follow in the model's own menus, each on an option that's shown at that moment. On travel-13, `/boot mode`, Enter and `s` give two: set the Administrator Password, and then turn Secure Boot off. The other entries that would end up different are listed below them.
+
+`t` tries those steps, a fix, or any value of any setting, even hardware. Write the value as in a model's file, or `?` for missing. Every page then answers as if the file held it, and marks the model as tried. Trials add up, and last until you undo them or quit.
+
+**The search's limit.** It gives up after 50 million units of work, and says so. A unit is about one comparison tested, and each combination of values that's looked at costs at least 50 more, so it never looks at more than a million. That took at most half a second when it was measured.
+- Options that no relevant condition reads cost nothing. One that can never be shown, or that no relevant condition wants changed, is set aside before the search starts.
+- A range that's compared only with fixed numbers, facts or variables costs the same however wide it is.
+- Steps that don't affect each other are tried in just one order, so a list of 1,000 can be found.
+- What does reach the limit is a few dozen independent either-or choices, or numbers that are compared with each other. Steps for those are usually found at any width, but showing that there are none can mean trying every value: two of 0..255 are within the limit, and three of 0..100 aren't.
 
 ## The files
 Files are UTF-8. A description nests by indenting with spaces. `#` starts a comment.
@@ -74,11 +92,24 @@ These hold for any menus and values, once they've been read, and for each call t
 - Every fix sets one setting that isn't hardware to a value that it allows. Afterward nothing hides the entry, whatever the missing values are. A fix for a grayed-out entry enables it, and every fix records exactly the visibility that the entry then has.
 - If a single change would do, one is offered: every choice that works, and for a number, the nearest that works. This needs fewer than four billion saved values, each of them one that its setting allows. The reader of saved settings is proved to accept only allowed values. That the allowed values are just the listed choices, or the numbers in the range, is only tested.
 
+**Steps**
+- Each step sets an option to a value that it allows, and that option is shown at that moment. After the last, nothing hides the entry, and if nothing hid it before, nothing grays it out. All of that holds whatever the missing values are. This is checked on every search, before the steps are given, and it's the check that's proved.
+- The visibility that the entry is said to end with is right, and the other entries that are listed are just those that would change, each with its true visibility before and after.
+- An entry is called already shown just when it is.
+- That the steps are the fewest, that numbers move no further than they have to, and that "no steps would work" is true are only tested.
+
+**Trials**
+- A trial or an undo changes nothing of the menus, of another model, or of the values that were read from the model's file.
+- A trial sets the values that it names and leaves the rest, and one that changes nothing isn't recorded. An undo drops just the last trial, which brings back the values and visibilities from before it.
+- A model counts as tried just when its values differ from its file's. The reader of a typed value accepts only those that its setting allows.
+- `w` lists a setting or an entry just when its value or its visibility differs from the file's.
+- Which trial a key or a typed value makes, and drawing the mark, are only tested.
+
 **Lists**
 - A search lists an entry whose title has every word of the query, in any case, whether or not it's hidden. Splitting the query into words, folding its case, and matching accents that are encoded differently are only tested.
 - `d` lists an entry just when two models give it different visibilities. A setting counts as differing just when two models disagree on it.
 - A menu lists just its own entries, without the hidden ones unless they're asked for.
-- After every move, the rows of a menu, a search, an explanation and `d` are those for the present page and model.
+- After every move, trial and undo, the rows of a menu, a search, an explanation, `d` and `w` are those for the present page and model, and so is the answer behind the page of steps.
 
 A word that's read as a number gives exactly the number that it spells. It's refused just when it spells none, or one outside the limits, and those two are told apart. Splitting a line into words, and what's then done with the number or the refusal, are only tested.
 
@@ -86,7 +117,10 @@ Two different paths never give their models the same name: the shortened names a
 
 ## What's only tested
 The proofs mostly start after the files are read, and stop before anything is drawn. Most of the rest is compared with a plain model, src/plain_model.tests, on generated setups with five entries, four settings and three models. Those have facts, options, negative numbers and missing values. They're written out as files, and the tests press keys and read the screen.
-- Against that model: that the files are read as they're meant, the whole sentence, which text is in reverse video or underlined, the order of the conditions, the wording of the fixes, that only one number is offered for a setting, the page that each row of an explanation opens, and the rows of a menu, a setting, a comparison and `d`.
+- Against that model: that the files are read as they're meant, the whole sentence, which text is in reverse video or underlined, the order of the conditions, the wording of the fixes, that only one number is offered for a setting, the page that each row of an explanation opens, and the rows of a menu, a setting, a comparison, `d` and the steps.
+- Against that model too, after up to eight trials, undos and switches of model: the rows of `w`, the mark, and that a menu, an explanation, a comparison, the steps and `d` are as if the files held the tried values.
+- Against a plain search that tries every value of every option: the number of steps, how far each number moves, and whether there are any. That's on the same setups, and on generated ones with up to seven options that lock each other, or three numbers that have to line up.
+- On generated widths: that no more neighboring models would fit in `c` and `d`.
 - Against a model of its own: a search by names, help texts and menus' titles, for facts, and the order of the matches.
 - Against another: the models' names, for up to five paths that share folders and file names.
 - On every condition of four parts, apart from mirror images: that a part is highlighted just if some answer depends on it.
@@ -95,6 +129,6 @@ The proofs mostly start after the files are read, and stop before anything is dr
 - On generated numbers of up to 128 bits: that one in a range or a comparison is read exactly, or refused with its line as out of range.
 - On every two moves from three pages: that a new page or model doesn't inherit the last one's scrolling.
 - By examples: the wording of the mistakes in files, the other keys and the exit codes. Random keys at random sizes cause no panic.
-- Size: the built program is run on 20,000 options and 30 models.
+- Size: the built program is run on 20,000 options and 30 models. There, each trial and each search for steps has to answer within two seconds, as do two searches among 20,000 options that give up.
 
 It's checked at run time that each entry comes after its menu, and that there's a model. So are indexes and arithmetic, and it isn't proved that none of those checks can fail.

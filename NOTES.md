@@ -1,7 +1,7 @@
 # Notes
 
 ## Open questions
-- **How should the page of an option's setting be reached, so that any setting can be tried?** Only a condition that reads a setting led to its page, so Language had none that could be opened. We added one key, `v`, which opens it from the option. `t` in a menu could ask for the value instead.
+- **Should an export ever replace a file?** The ticket doesn't say, and rule 6 says that no file is ever changed. So a name that's taken is refused, even by an earlier export, and the question stays open for another. Otherwise one slip could overwrite the description or a model's saved settings.
 
 ## Rules that must always hold
 1. An option is hidden just when one of its own hiding conditions holds, or one of a menu around it. The explanation names that menu.
@@ -9,12 +9,14 @@
 3. The highlighted parts of a condition are enough to decide it.
 4. Any single change that's offered as a fix really does reveal the option. If there's such a change, one is offered.
 5. A search finds an option whether or not it's hidden.
-6. A mistake in a file is reported with its line, and never skipped. No file is ever changed.
+6. A mistake in a file is reported with its line, and never skipped. No file is ever changed: an export only makes a new one.
 7. Two different paths never give their models the same name.
 8. A number is never read as a different one. It's taken exactly, or refused with its line.
 9. A tester can take every step in the order given, and the entry then really is revealed or enabled, whatever the missing values are.
 10. It says that no steps would work only when that's true.
 11. A trial never changes a file or another model, and undoing it brings back every answer from before it.
+12. Loaded with the same description, an exported file gives exactly the values that the model had when it was exported, and what was missing is still missing.
+13. It says that a file was written only when all of it was.
 
 ## Other rules
 - Graying is inherited from menus, as hiding is. So a fix may reveal an option that stays grayed out, and it then says so.
@@ -30,8 +32,12 @@
 - Trials add up, belong to one model and last until the program ends. Every page answers as if that model's file held the tried values.
 - A model is marked as tried just while its values differ from its file. Trials that cancel out leave no mark, but `u` still undoes each of them.
 - If the models' names don't fit at the top, the other tried models are counted on a line below the present one, and named as far as there's room.
+- `v` opens an option's setting, so that any setting can be tried, even one that no condition reads.
 - On the page of steps, `c`, `m` and `v` are about the entry that the steps are for, and Enter is about the selected row.
-- A tried value that isn't allowed is refused, and the question stays open for another. One that changes nothing closes it, and is no trial. Tab doesn't switch model while it's open.
+- A tried value that isn't allowed is refused, and the question stays open for another. One that changes nothing closes it, and is no trial.
+- While a question is open, letters are just typed, and Tab doesn't switch model. Enter with nothing typed leaves it as it is. A refused answer is cleared, ready for another.
+- Spaces around a tried value are ignored, so spaces alone count as nothing. In a file's name they're kept, and `~` is only a character.
+- An export leaves the page, row, models, marks and trials as they were. The line that says where it went stays until the next key, which works as usual.
 - `w` lists settings in the order that the description declares them.
 - `c` and `d` show as many neighboring models as fit, including the present one.
 - In an explanation, the conditions responsible come first, with their deciding parts in reverse video. The deciding parts of the other conditions are underlined.

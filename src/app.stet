@@ -184,6 +184,8 @@ pub fn App.answer(edit self, edit fleet: Fleet, setting: SettingId, typed: Str) 
   claim if (old self).is_current(old fleet) { @is_current(fleet) }
   claim is_same_but_for_trials(old fleet, fleet, @model)
 
+  if typed.is_blank() { return }
+
   value = saved_settings.parse_value(typed, fleet.setup.settings[setting].domain)
   if value is none and typed.trim() != "?" {
     @question = Question { refused: typed.trim() }

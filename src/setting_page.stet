@@ -42,11 +42,8 @@ pub fn ask(edit app: App, edit fleet: Fleet, id: SettingId) {
     ui.text("It has to be one of {setting.domain.describe()}, or ? for missing.")
   })
 
-  if is_submitted {
-    app.answer(edit fleet, id, question.typed)
-  } else {
-    app.question = if is_canceled { none } else { question }
-  }
+  app.question = if is_canceled { none } else { question }
+  if is_submitted { app.answer(edit fleet, id, question.typed) }
 }
 
 fn details(fleet: Fleet, id: SettingId, model: Model) {

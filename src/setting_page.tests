@@ -86,10 +86,20 @@ test "Esc cancels, and until then other keys are typed or ignored" {
   expect shown.lines() == after(tpm).lines()
 }
 
+test "Enter with nothing typed leaves the question as it is" {
+  before = "{tpm}t{each("", "  ", "v3\r")}"
+  var shown = after("{before}\r")
+  expect shown.lines() == after(before).lines() and shown.shows("Try a value")
+  expect not shown.shows("`` isn't allowed") and shown.fleet.models[0].trials.is_empty()
+
+  shown.press("v1\r")
+  expect shown.shows("On office-14 it's v1")
+}
+
 test "a number is written as in a model's file" {
   expect after("/delay\rvt{each("16", "0x10", " 016 ")}\r").shows("On office-14 it's 16")
 
-  refused = after("/delay\rvt{each("31", "-1", "+3", "3 4", "", "??", "0x10000000000000003")}\r")
+  refused = after("/delay\rvt{each("31", "-1", "+3", "3 4", "??", "0x10000000000000003")}\r")
   expect refused.shows("isn't allowed. It has to be one of 0..30, or ? for missing.")
   expect refused.fleet.models[0].trials.is_empty()
 }

@@ -1,7 +1,7 @@
 // Reads one model's saved settings, which are lines such as `fast_boot = on`.
 import ./condition { Values }
 import ./condition_parser { word_bytes }
-import ./setup { Domain, Setup, are_allowed, ids_by_name }
+import ./setup { Domain, SettingId, Setup, are_allowed, ids_by_name }
 import ./source_lines
 
 // A name that isn't in the description is refused, since a typo would pass for a missing value.
@@ -31,4 +31,20 @@ pub fn parse_value(text: Str, domain: Domain) -> Int? {
 
   word = text.trim()
   if word.bytes.all(byte => word_bytes.has(byte)) { domain.parse(word) } else { none }
+}
+
+// Returns a model's file that holds these values, in the order that the settings are declared.
+pub fn text_of(values: Values, setup: Setup) -> Text {
+  // Loading it gives exactly these values, and what's missing stays missing.
+  claim parse(result, setup) returns read_back and read_back == values
+
+  var text = ""
+  for id: SettingId, setting in setup.settings {
+    value = values.get(id) else continue
+    text.add("{setting.name} = {setting.domain.value_text(value)}\n")
+  }
+
+  loaded = parse(text, setup) catch e { panic("line {e.line} can't be read back: {e.message}") }
+  if loaded != values { panic("the values would be read back as different ones") }
+  text
 }

@@ -1,6 +1,6 @@
 import ./description
 import ./samples
-import ./setup { SettingId }
+import ./plain_model { World, numbers, setting_count, value_text }
 import ./source_lines { Mistake }
 
 fn parsed(text: Str) -> Values {
@@ -52,4 +52,41 @@ test "a bad line is never skipped, wherever it is" {
 
     expect reported == at + 1
   }
+}
+
+fn rewritten(menus: Str, saved: Str) -> Text {
+  setup = description.parse(menus)
+  text_of(parse(saved, setup), setup)
+}
+
+test "values are written in the description's order, without comments or missing ones" {
+  menus = "option b \"B\": 0x3F8, 0x2F8\nfact gone \"Gone\": no, yes\nvariable a \"A\": -5..0xFFFF"
+  expect rewritten(menus, "# saved\r\na=0x1000 # big\r\n\r\nb = 0x2F8") == "b = 0x2F8\na = 4096\n"
+  expect rewritten(menus, "# nothing") == ""
+}
+
+test "any number is written in decimal" (drawn: Int) {
+  number = each(drawn, Int.min_value(), Int.max_value())
+  menus = "option n \"N\": {Int.min_value()}..{Int.max_value()}"
+  expect rewritten(menus, "n={number}") == "n = {number}\n"
+}
+
+test "a choice is written as it's spelled, even if it looks like a number or a keyword" {
+  choices = ["1", "0", "01", "0x1", "-1", "-", "_", "On", "on", "not", "0xFFFFFFFFFFFFFFFF"]
+  line = "A-b_0 = {each(choices)}\n"
+  expect rewritten("option A-b_0 \"A\": {choices.join(", ")}", line) == line
+}
+
+test "any model is written as the plain model has it, and loads as it was" (world: World) {
+  fleet = world.loaded()
+  saved = world.saved(0)
+
+  // Options are declared before facts and variables.
+  lines = numbers(0, setting_count - 1)
+    .sorted_by(which => not world.is_option(which))
+    .filter(which => saved[which] is not none)
+    .map(which => "s{which} = {value_text(which, saved[which])}\n")
+
+  text = text_of(fleet.models[0].values, fleet.setup)
+  expect text == lines.join("") and parse(text, fleet.setup) == fleet.models[0].values.value
 }

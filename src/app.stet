@@ -23,8 +23,10 @@ pub type Page =
 // A row of a page, which can be selected and opened.
 pub type Link = entry(EntryId) | setting(SettingId) | fix(Fix)
 
-// The value that's being typed on a setting's page, and the last one that was refused.
-pub data Question { typed: Text = "", refused: Text? = none }
+// The answer that's being typed, and why the last one was refused.
+pub data Question { topic: Topic, typed: Text = "", complaint: Text? = none }
+
+pub type Topic = | value(SettingId)
 
 // A page to come back to.
 type Visit { page: Page, selected: Size, link: Link? }
@@ -188,7 +190,7 @@ pub fn App.answer(edit self, edit fleet: Fleet, setting: SettingId, typed: Str) 
 
   value = saved_settings.parse_value(typed, fleet.setup.settings[setting].domain)
   if value is none and typed.trim() != "?" {
-    @question = Question { refused: typed.trim() }
+    @question = Question { topic: :value(setting), complaint: "`{typed.trim()}` isn't allowed." }
     return
   }
 

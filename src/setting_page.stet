@@ -24,28 +24,6 @@ pub fn show(edit app: App, fleet: Fleet, id: SettingId) {
   }))
 }
 
-// Asks for a value to try, in front of the page.
-pub fn ask(edit app: App, edit fleet: Fleet, id: SettingId) {
-  var question = app.question else return
-  setting = fleet.setup.settings[id]
-  var is_submitted = false, is_canceled = false
-  ui.dialog("question", "Try a value", width: :fill, height: :at_most(16), () => {
-    ui.text("{setting.name} on {widgets.marked_name(fleet.models[app.model])}", style: strong)
-    is_submitted =
-      ui.text_input("value", edit question.typed, placeholder: "A value, or ? for missing")
-    is_canceled = ui.is_pressed(:escape, help: "cancel")
-    ui.text("Enter tries it, and Esc cancels.", style: muted)
-    if question.refused is some(text) {
-      ui.text("`{text}` isn't allowed.", style: ui.theme().error)
-    }
-
-    ui.text("It has to be one of {setting.domain.describe()}, or ? for missing.")
-  })
-
-  app.question = if is_canceled { none } else { question }
-  if is_submitted { app.answer(edit fleet, id, question.typed) }
-}
-
 fn details(fleet: Fleet, id: SettingId, model: Model) {
   setup = fleet.setup
   setting = setup.settings[id]

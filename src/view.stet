@@ -7,6 +7,7 @@ import ./compare_page
 import ./entry_page
 import ./fleet { Fleet, ModelId }
 import ./menu_page
+import ./questions
 import ./search_page
 import ./setting_page
 import ./steps_page
@@ -48,7 +49,7 @@ pub fn show(edit app: App, edit fleet: Fleet) {
   }
 
   ui.key_help()
-  if app.page is :setting(id) { setting_page.ask(edit app, edit fleet, id) }
+  questions.show(edit app, edit fleet)
 }
 
 // These have a line of hints to themselves, since the other is full at 80 columns.
@@ -60,8 +61,10 @@ fn step_and_trial_keys(edit app: App, edit fleet: Fleet) {
     app.visit(fleet, :steps(id))
   }
 
-  if app.page is :setting(_) {
-    if is_pressed('t', "try a value", edit hints) { app.question = Question {} }
+  if app.page is :setting(setting) {
+    if is_pressed('t', "try a value", edit hints) {
+      app.question = Question { topic: :value(setting) }
+    }
   } else if app.subject(fleet) is some(id) and fleet.setup.entries[id].kind is :option(setting) {
     // Nothing else leads to the page of a setting that no condition reads.
     if is_pressed('v', "value", edit hints) { app.visit(fleet, :setting(setting)) }

@@ -2,6 +2,7 @@
 import ./changes { Change }
 import ./condition { Values }
 import ./explanation { is_responsible_menu, is_responsible_setting }
+import ./exporting
 import ./fixes { Fix }
 import ./fleet { Fleet, Model, ModelId, Trial, differs, is_same_but_for_trials }
 import ./saved_settings
@@ -26,7 +27,7 @@ pub type Link = entry(EntryId) | setting(SettingId) | fix(Fix)
 // The answer that's being typed, and why the last one was refused.
 pub data Question { topic: Topic, typed: Text = "", complaint: Text? = none }
 
-pub type Topic = | value(SettingId)
+pub type Topic = value(SettingId) | file_name
 
 // A page to come back to.
 type Visit { page: Page, selected: Size, link: Link? }
@@ -39,6 +40,7 @@ pub type App {
   pub readonly selected: Size = 0,
   pub readonly steps: Answer? = none,  // on the page of steps
   pub question: Question? = none,
+  pub notice: Text? = none,  // shown until the next key
   history: List<Visit> = [],
 }
 
@@ -203,6 +205,19 @@ pub fn App.undo_trial(edit self, edit fleet: Fleet) {
 
   fleet.undo_trial(@model)
   @refresh(fleet, @selected_link())
+}
+
+// Writes the model's values to a new file, or asks again if that can't be done.
+pub fn App.export(edit self, fleet: Fleet, name: Str) {
+  if name.is_empty() { return }
+
+  model = fleet.models[@model]
+  exporting.save(model, fleet.setup, name) catch e {
+    @question = Question { topic: :file_name, complaint: "Can't write {e.unquoted()}." }
+    return
+  }
+
+  (@question, @notice) = (none, "Exported {model.name} to {name}")
 }
 
 // Returns the entry that the page is about, or else the one that's selected.

@@ -15,8 +15,8 @@ import ./saved_settings
 import ./source_lines { Mistake }
 import ./view
 
-// No file is ever changed.
-claim never uses files except [files.read]
+// No file is ever changed. An export can only make a new one.
+claim never uses files except [files.read, io.save_new]
 
 // Browses firmware setup menus, and explains what hides or grays out each option.
 data Options {

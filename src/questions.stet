@@ -11,6 +11,7 @@ pub fn show(edit app: App, edit fleet: Fleet) {
   question = app.question else return
   match question.topic {
     :value(id) => ask_for_value(edit app, edit fleet, id)
+    :file_name => ask_for_file(edit app, fleet)
   }
 }
 
@@ -25,6 +26,18 @@ fn ask_for_value(edit app: App, edit fleet: Fleet, id: SettingId) {
   })
 
   if answer is some(typed) { app.answer(edit fleet, id, typed) }
+}
+
+fn ask_for_file(edit app: App, fleet: Fleet) {
+  answer = ask(edit app, Wording {
+    title: "Export to a file",
+    subject: "The values of {widgets.marked_name(fleet.models[app.model])}",
+    placeholder: "A file's name",
+    keys: "Enter writes it, and Esc cancels.",
+    advice: "It has to be a new file, in a folder that's already there.",
+  })
+
+  if answer is some(name) { app.export(fleet, name) }
 }
 
 // Draws the open question. At Enter it returns what's been typed, and leaves the question open.

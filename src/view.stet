@@ -18,8 +18,10 @@ const chosen_model = Style { color: :cyan, bold: true }
 
 // This runs again after every key, so change the state only inside a handler.
 pub fn show(edit app: App, edit fleet: Fleet) {
-  // Tab would otherwise move the focus, which always belongs on a page's list or input.
   ui.intercept_keys(event => {
+    app.notice = none
+
+    // Tab would otherwise move the focus, which always belongs on a page's list or input.
     :key(:tab, mods) = event else return false
     if app.question is none {
       app.switch_model(fleet, if mods.has_shift { -1 } else { 1 })
@@ -41,6 +43,8 @@ pub fn show(edit app: App, edit fleet: Fleet) {
     :steps(id) => steps_page.show(edit app, fleet, id)
     :trials => trials_page.show(edit app, fleet)
   }
+
+  if app.notice is some(text) { ui.text(text, style: widgets.strong) }
 
   // In a search, letters are typed into the query.
   if app.page is not :search(_) {
@@ -81,6 +85,8 @@ fn step_and_trial_keys(edit app: App, edit fleet: Fleet) {
   if app.page is not :trials and is_pressed('w', "what changed", edit hints) {
     app.visit(fleet, :trials)
   }
+
+  if is_pressed('x', "export", edit hints) { app.question = Question { topic: :file_name } }
 
   if app.question is none { ui.styled_text(hints) }
 }

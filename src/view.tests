@@ -83,13 +83,13 @@ const delay_fix = "\t/usb\r{down.repeat(3)}"
 test "t tries a fix, and u takes it back" {
   var shown = after(delay_fix)
   before = shown.lines()
-  expect shown.lines().has("s steps v value t try w what changed")
+  expect shown.lines().has("s steps v value t try w what changed x export")
     and not shown.shows("u undo")
     and not shown.shows("tried")
 
   shown.press("t")
   expect shown.shows("It is shown on travel-13")
-    and shown.lines().has("s steps v value u undo w what changed")
+    and shown.lines().has("s steps v value u undo w what changed x export")
   expect after("{delay_fix}td").shows("USB Boot Startup shown shown may be hidden")
 
   shown.press("u\x1b[F")

@@ -1,0 +1,115 @@
+import system { FakeDisk }
+import ./samples
+import ./screen { after, down, escape }
+
+with Fs, Disk, FileInfo, FileControl = FakeDisk.new()
+
+fn written(name: Str) -> Text {
+  (copy Fs.files.get(name) else panic("there's no {name}")).into_text() else panic("not UTF-8")
+}
+
+// Returns an example's file without its comment and its blank line.
+fn bare(text: Str) -> Text {
+  text.lines().filter(line => line.contains(" = ")).map(line => "{line}\n").join("")
+}
+
+// On travel-13, this tries the two steps for Boot Mode.
+const boot_mode_tried = "\t/boot mode\rst"
+
+// This opens the page of the fact `tpm`.
+const tpm = "/tpm{down}\r"
+
+test "an export has the tried values, and the trial can still be undone" {
+  run_as_written()
+  var shown = after("{boot_mode_tried}xrepro.txt\r")
+  expect shown.shows("Exported travel-13 to repro.txt") and shown.shows("[travel-13 (tried)]")
+  expect written("repro.txt").lines().size == 21
+  expect written("repro.txt")
+    == bare(samples.travel)
+      .replace("admin_password = unset", "admin_password = set")
+      .replace("secure_boot = on", "secure_boot = off")
+
+  shown.press("u")
+  expect not shown.shows("tried") and not shown.shows("Exported")
+  shown.press(escape)
+  expect shown.shows("Boot Mode It is grayed out on travel-13")
+}
+
+test "an export can be compared with the model that it came from" {
+  run_as_written()
+  _ = after("{boot_mode_tried}xrepro.txt\r")
+  repro = written("repro.txt")
+  var shown =
+    screen.start(samples.fleet_of(samples.menus, [("travel-13", samples.travel), ("repro", repro)]))
+  shown.press("d")
+  expect not shown.shows("tried") and shown.app.links.size == 3
+  expect shown.shows(
+    "travel-13 repro Boot Mode Startup grayed out shown Secure Boot Security grayed out shown Restore Factory Keys Security shown hidden"
+  )
+}
+
+test "a missing value has no line, and one that's supplied takes its place in the order" {
+  run_as_written()
+  var shown = after("\t\txearly.txt\r")
+  early = written("early.txt")
+  expect early == bare(samples.prototype)
+  expect early.lines().size == 18 and early.starts_with("lan = absent\n")
+
+  shown.press("{tpm}tv1\r/wired\rt?\rxlater.txt\r")
+  expect written("later.txt") == early.replace("lan = absent", "tpm = v1")
+}
+
+test "numbers are in decimal, choices are as they're spelled, and no values make an empty file" {
+  run_as_written()
+  menus = "option size \"Size\": -5..0x7FFFFFFFFFFFFFFF\noption port \"Port\": 0x3F8, 0x2F8"
+  var shown = screen.start(samples.fleet_of(menus, [("m", "port = 0x2F8\nsize = 0x1000")]))
+  shown.press("xa.txt\rvt-5\rxb.txt\rt?\r{escape}{down}vt?\rxc.txt\r")
+  expect written("a.txt") == "size = 4096\nport = 0x2F8\n"
+  expect written("b.txt") == "size = -5\nport = 0x2F8\n"
+  expect written("c.txt") == ""
+  expect samples.fleet_of(menus, [("c", written("c.txt"))]).models[0].values.is_empty()
+}
+
+test "no folder is made, and the question stays open for a name with any letters" {
+  run_as_written()
+  var shown = after("xnowhere/a.txt\r")
+  expect shown.shows("Can't write nowhere/a.txt: no such file or folder.")
+  expect not shown.shows("Exported") and Fs.files.is_empty() and not Fs.is_folder("nowhere")
+
+  shown.press("quit \ttests.txt\r")
+  expect shown.shows("Exported office-14 to quit tests.txt") and not shown.session.has_quit()
+  expect written("quit tests.txt") == bare(samples.office)
+  expect written("quit tests.txt").lines().size == 21
+  expect shown.fleet.models.all(model => model.trials.is_empty())
+}
+
+test "Enter with nothing typed leaves the question open, and Esc writes nothing" {
+  run_as_written()
+  start = "{down}\r{down}"
+  var shown = after("{start}x\r")
+  expect shown.lines() == after("{start}x").lines() and shown.shows("Export to a file")
+
+  shown.press("never.txt{escape}")
+  expect shown.lines() == after(start).lines() and shown.highlighted() == after(start).highlighted()
+  expect Fs.files.is_empty()
+}
+
+test "in a search, x is just typed" {
+  shown = after("/pxe")
+  expect shown.app.page == :search("pxe") and shown.app.question is none
+  expect not shown.shows("x export")
+}
+
+test "a file that's already there is never changed, even if an export made it" {
+  run_as_written()
+  Fs.files["travel-13.txt"] = copy samples.travel.bytes
+  var shown = after("xoffice.txt\r{boot_mode_tried}")
+  before = Fs.files
+  name = each("travel-13.txt", "./travel-13.txt", "office.txt")
+  shown.press("x{name}\r")
+  expect shown.shows("Can't write {name}: it already exists.") and not shown.shows("Exported")
+  expect Fs.files == before
+
+  shown.press("new.txt\r")
+  expect shown.shows("Exported travel-13 to new.txt")
+}

@@ -17,7 +17,7 @@ pub fn show(edit app: App, fleet: Fleet, id: EntryId) {
     name = "{Int(id)} on {Int(app.model)} after {model.trials.size}"
     ui.component(name, () => ui.with_size((_, rows) => {
       details(setup, id, model, app.links.count(link => link is :fix(_)))
-      widgets.scroll_keys("details", rows)
+      if app.question is none { widgets.scroll_keys("details", rows) }
     }))
 
     if app.links.is_empty() { return }

@@ -113,3 +113,26 @@ test "a file that's already there is never changed, even if an export made it" {
   shown.press("new.txt\r")
   expect shown.shows("Exported travel-13 to new.txt")
 }
+
+test "x works on every page but the search, and leaves it as it was" {
+  run_as_written()
+  page = each("", "\r", "/usb\r", "/usb\rv", "/usb\rc", "d", "/usb\rs", "w")
+  scrolling = each("", "\x1b[6~", "\x1b[F", "\x1b[F{screen.up}")
+  var shown = screen.start(samples.laptops(), (80, each(12, 24)))
+  keys = "\t{tpm}t?\r{escape}{escape}{page}{scrolling}"
+  shown.press(keys)
+  before = shown.frame.text()
+  place = (copy shown.app.page, shown.app.selected)
+  expect shown.shows("x export")
+
+  // None of these keys reaches the page behind the question.
+  shown.press("x\t{down}{screen.left}\x1b[6~\x1b[6~\x1b[5~{escape}")
+  expect shown.frame.text() == before
+
+  shown.press("xa.txt\r")
+  expect shown.shows("Exported travel-13 to a.txt") and shown.shows("[travel-13 (tried)]")
+  expect (shown.app.page, shown.app.selected) == place
+
+  shown.press(escape)
+  expect shown.app.page == after("{keys}{escape}").app.page and not shown.shows("Exported")
+}

@@ -88,7 +88,8 @@ fn step_and_trial_keys(edit app: App, edit fleet: Fleet) {
 
   if is_pressed('x', "export", edit hints) { app.question = Question { topic: :file_name } }
 
-  if app.question is none { ui.styled_text(hints) }
+  // The line is only blanked under a question, since a page that grew would lose its scrolling.
+  if app.question is none { ui.styled_text(hints) } else { ui.label("") }
 }
 
 fn is_pressed(letter: Char, help: Str, edit hints: List<Run>) -> Bool {

@@ -1,3 +1,4 @@
+import system { FakeDisk }
 import ./samples
 import ./screen { after, down, escape, left }
 
@@ -39,6 +40,7 @@ const keys: List<Text> = [
   "u",
   "v",
   "w",
+  "x",
   "s",
   "?",
   "\x1b[F",
@@ -49,7 +51,7 @@ test "no keys cause a panic or a stray selection, at any size" (
   choices: [u8; 24],
   columns: u8,
   rows: u8,
-) {
+) with Fs, Disk, FileInfo, FileControl = FakeDisk.new() {
   var shown = screen.start(samples.laptops(), (columns % 100, rows % 30))
   for choice in choices {
     shown.press(keys[choice % keys.size])

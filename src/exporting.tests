@@ -1,6 +1,9 @@
 import system { FakeDisk }
+import tasks
+import ./plain_model { World, setting_count, value_text }
 import ./samples
 import ./screen { after, down, escape }
+import ./setup { ids_by_name }
 
 with Fs, Disk, FileInfo, FileControl = FakeDisk.new()
 
@@ -135,4 +138,102 @@ test "x works on every page but the search, and leaves it as it was" {
 
   shown.press(escape)
   expect shown.app.page == after("{keys}{escape}").app.page and not shown.shows("Exported")
+}
+
+test "a name is any path, taken as typed" {
+  run_as_written()
+  Fs.files["lab/old.txt"] = []
+  (typed, path) = each(
+    ("lab/a.txt", "lab/a.txt"),
+    ("lab/../a.txt", "a.txt"),
+    ("/here/lab/a.txt", "lab/a.txt"),
+    (" é ", " é "),
+    (" ", " "),
+    ("~", "~"),
+  )
+  expect after("x{typed}\r").shows("Exported office-14 to")
+  expect written(path) == bare(samples.office) and Fs.files.size == 2
+}
+
+test "a long name can be read in full, whether or not it could be written" {
+  run_as_written()
+  name = "{"long ".repeat(40)}end.txt"
+  expect after("x{name}/a\r").shows("Can't write {name}/a: no such file or folder.")
+  expect after("x{name}\r").shows("Exported office-14 to {name}")
+}
+
+test "a full disk is reported, and leaves no part of the file" {
+  run_as_written()
+  Fs.free_bytes = each(0, 1, bare(samples.office).size - 1)
+  var shown = after("xa.txt\r")
+  expect shown.shows("Can't write a.txt: the disk is full.") and not shown.shows("Exported")
+  expect Fs.files.is_empty()
+
+  Fs.free_bytes = 1_000_000
+  shown.press("a.txt\r")
+  expect shown.shows("Exported office-14 to a.txt") and written("a.txt") == bare(samples.office)
+}
+
+test "whichever call fails, a file is whole or absent, and one that's announced is there to stay" {
+  run_as_written()
+  at = each(0..40)
+  if each(false, true) { Fs.failing_calls = [at] } else { Disk.power_loss_after = at }
+  shown = after("xa.txt\r")
+  is_announced = shown.shows("Exported office-14 to a.txt")
+  expect is_announced != shown.shows("Can't write a.txt: ")
+
+  // The range has to cover the whole of an export.
+  if at == 0 { expect not is_announced }
+  if at == 39 { expect is_announced }
+
+  Disk.restart(each(0..4))
+  if is_announced or Fs.files.has("a.txt") { expect written("a.txt") == bare(samples.office) }
+}
+
+// Exports all the example models to a.txt at once, and returns the texts of those that succeeded.
+fn race_to_export() -> List<Text> {
+  fleet = samples.laptops()
+  texts = [samples.office, samples.travel, samples.prototype]
+  outcomes = tasks.map_index(texts.size, at => {
+    save(fleet.models[at], fleet.setup, "a.txt") catch _ { return List<Text>() }
+    [bare(texts[at])]
+  })
+
+  outcomes.flat_map(outcome => outcome)
+}
+
+test "of several exports to one name at once, one succeeds, and the file is that one's" {
+  run_as_written()
+  winners = race_to_export()
+  expect winners == [written("a.txt")]
+}
+
+test "whatever fails among exports to one name, none that succeeded is replaced" {
+  var winners = List<Text>()
+  simulate(() => winners = race_to_export())
+  expect winners.is_empty() or winners == [written("a.txt")]
+}
+
+type Which = Int where 0 <= it < setting_count
+type Trials = List<(Which, u8?)> where it.size <= 6
+
+test "after any trials, an export loads as the tried values" (world: World, trials: Trials) {
+  run_as_written()
+  var shown = screen.start(world.loaded()), tried = world.saved(1)
+  ids = ids_by_name(shown.fleet.setup.settings)
+  shown.press("\t")
+  for (which, pick) in trials {
+    allowed = world.allowed(which)
+    tried[which] = pick.map(number => allowed[number % allowed.size])
+    shown.app.visit(shown.fleet, :setting(ids["s{which}"]))
+    shown.press("")
+    shown.press("t{value_text(which, tried[which])}\r")
+  }
+
+  before = shown.fleet.models.map(model => copy model.trials)
+  shown.press("xa.txt\r")
+  expect shown.fleet.models.map(model => copy model.trials) == before
+
+  loaded = samples.fleet_of(world.description(), [("a", written("a.txt"))]).models[0]
+  for which, value in tried { expect loaded.values.get(ids["s{which}"]) == value }
 }

@@ -209,6 +209,18 @@ pub fn App.undo_trial(edit self, edit fleet: Fleet) {
 
 // Writes the model's values to a new file, or asks again if that can't be done.
 pub fn App.export(edit self, fleet: Fleet, name: Str) {
+  // It announces a file only if the present model was saved under that name.
+  claim if @notice != old @notice {
+    any exporting.save(saved, setup, path) returned _ {
+      identical(saved, fleet.models[@model].value)
+        and identical(setup, fleet.setup.value)
+        and path == name
+    }
+  }
+
+  // The page, the row, the model and the way back stay as they were.
+  claim identical(self, App { ..old self, question: @question, notice: @notice })
+
   if name.is_empty() { return }
 
   model = fleet.models[@model]

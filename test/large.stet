@@ -46,6 +46,11 @@ fn main() {
   program.press_promptly("t", "[m0 (tried)]")
   program.press_promptly("w", "from 1 to 500")
   program.press_promptly("\rt?\r", "it's missing")
+  program.press_promptly("xtried.txt\r", "Exported m0 to tried.txt")
   program.press_promptly("uuw", "Nothing differs")
   program.quit()
+
+  if io.read_text("tried.txt") != io.read_text("m0.txt").replace("\no1 = 1\n", "\n") {
+    panic("the export isn't m0 without o1")
+  }
 }

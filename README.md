@@ -1,6 +1,6 @@
 # Hidden Setup Options
 
-Browses a laptop's firmware menus as each model would show them, explains which conditions hide or gray out each option, and gives the steps that bring one back. It runs full screen in a terminal, and only reads its files.
+Browses a laptop's firmware menus as each model would show them, explains which conditions hide or gray out each option, and gives the steps that bring one back. It runs full screen in a terminal. It can export a model's values to a new file, and never changes one that's already there.
 
 Build it, and then give it a description of the menus and each model's saved settings:
 
@@ -27,6 +27,7 @@ USB Boot has vanished on travel-13. Press Tab to choose that model, type `/usb` 
 | `t` | Try the selected fix, or all the steps. On a setting's page, ask for a value to try |
 | `u` | Undo the model's last trial |
 | `w` | List what the model's trials changed |
+| `x` | Export the model's values, trials included, to a new file |
 | `q`, Ctrl-C | Quit |
 
 In a search, letters are just typed. The foot of each page gives the keys that apply there.
@@ -41,6 +42,12 @@ A fix is one change, which a tester may not be able to make. `s` gives the fewes
 - A range that's compared only with fixed numbers, facts or variables costs the same however wide it is.
 - Steps that don't affect each other are tried in just one order, so a list of 1,000 can be found.
 - What does reach the limit is a few dozen independent either-or choices, or numbers that are compared with each other. Steps for those are usually found at any width, but showing that there are none can mean trying every value: two of 0..255 are within the limit, and three of 0..100 aren't.
+
+## Exporting
+To keep what you tried, press `x` on any page but the search, type a file's name and press Enter. Esc cancels. Give that file on the command line later, and it's a model like any other.
+- The name is a path, taken as typed. A relative one starts from the folder where you started the program.
+- The file has a `name = value` line for each setting that has a value, in the description's order, and nothing else. Numbers are in decimal.
+- No file is replaced, and no folder is made. If the name is taken or the file can't be written, it says why and asks for another.
 
 ## The files
 Files are UTF-8. A description nests by indenting with spaces. `#` starts a comment.
@@ -105,6 +112,11 @@ These hold for any menus and values, once they've been read, and for each call t
 - `w` lists a setting or an entry just when its value or its visibility differs from the file's.
 - Which trial a key or a typed value makes, and drawing the mark, are only tested.
 
+**Exports**
+- Read with the same description, an export's text gives exactly the model's values, and what's missing stays missing. This is checked on every export, by reading the text back before it's saved, and it's the check that's proved.
+- An export is announced only after the library's call that saves a new file has succeeded, with the present model's text. That this call writes all of it or nothing, under the name that was typed, is only tested, as are the order and spelling of the lines.
+- Writing it changes no model or trial, and leaves the page, the row and the way back as they were. That the keys typed into the question don't reach the page is only tested.
+
 **Lists**
 - A search lists an entry whose title has every word of the query, in any case, whether or not it's hidden. Splitting the query into words, folding its case, and matching accents that are encoded differently are only tested.
 - `d` lists an entry just when two models give it different visibilities. A setting counts as differing just when two models disagree on it.
@@ -113,12 +125,14 @@ These hold for any menus and values, once they've been read, and for each call t
 
 A word that's read as a number gives exactly the number that it spells. It's refused just when it spells none, or one outside the limits, and those two are told apart. Splitting a line into words, and what's then done with the number or the refusal, are only tested.
 
-Two different paths never give their models the same name: the shortened names are checked on every run, and the ones that replace them after a clash are proved to differ. Which name a model gets is only tested. The compiler also checks that the program only reads files.
+Two different paths never give their models the same name: the shortened names are checked on every run, and the ones that replace them after a clash are proved to differ. Which name a model gets is only tested. The compiler also checks that the program does nothing to files but read them and save new ones.
 
 ## What's only tested
 The proofs mostly start after the files are read, and stop before anything is drawn. Most of the rest is compared with a plain model, src/plain_model.tests, on generated setups with five entries, four settings and three models. Those have facts, options, negative numbers and missing values. They're written out as files, and the tests press keys and read the screen.
 - Against that model: that the files are read as they're meant, the whole sentence, which text is in reverse video or underlined, the order of the conditions, the wording of the fixes, that only one number is offered for a setting, the page that each row of an explanation opens, and the rows of a menu, a setting, a comparison, `d` and the steps.
 - Against that model too, after up to eight trials, undos and switches of model: the rows of `w`, the mark, and that a menu, an explanation, a comparison, the steps and `d` are as if the files held the tried values.
+- Against that model too: the lines of an export, and that one made after up to six trials loads as the tried values.
+- On a simulated disk that's full, or that fails or loses power at each call in turn: that an exported file is whole or absent, and is there if it was announced. Of several exports to one name at once, just one succeeds.
 - Against a plain search that tries every value of every option: the number of steps, how far each number moves, and whether there are any. That's on the same setups, and on generated ones with up to seven options that lock each other, or three numbers that have to line up.
 - On generated widths: that no more neighboring models would fit in `c` and `d`.
 - Against a model of its own: a search by names, help texts and menus' titles, for facts, and the order of the matches.
@@ -129,6 +143,6 @@ The proofs mostly start after the files are read, and stop before anything is dr
 - On generated numbers of up to 128 bits: that one in a range or a comparison is read exactly, or refused with its line as out of range.
 - On every two moves from three pages: that a new page or model doesn't inherit the last one's scrolling.
 - By examples: the wording of the mistakes in files, the other keys and the exit codes. Random keys at random sizes cause no panic.
-- Size: the built program is run on 20,000 options and 30 models. There, each trial and each search for steps has to answer within two seconds, as do two searches among 20,000 options that give up.
+- Size: the built program is run on 20,000 options and 30 models. There, each trial, export and search for steps has to answer within two seconds, as do two searches among 20,000 options that give up.
 
 It's checked at run time that each entry comes after its menu, and that there's a model. So are indexes and arithmetic, and it isn't proved that none of those checks can fail.

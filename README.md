@@ -41,7 +41,7 @@ A fix is one change, which a tester may not be able to make. `s` gives the fewes
 - Options that no relevant condition reads cost nothing. One that can never be shown, or that no relevant condition wants changed, is set aside before the search starts.
 - A range that's compared only with fixed numbers, facts or variables costs the same however wide it is.
 - Steps that don't affect each other are tried in just one order, so a list of 1,000 can be found.
-- What does reach the limit is a few dozen independent either-or choices, or numbers that are compared with each other. Steps for those are usually found at any width, but showing that there are none can mean trying every value: two of 0..255 are within the limit, and three of 0..100 aren't.
+- What does reach the limit is about 17 independent either-or choices, one range compared with over 4,000 fixed numbers, or numbers that are compared with each other. Steps for a few such numbers are usually found at any width, but five or six that all have to move can be too many. Showing that there are no steps can mean trying every value: two of 0..255 are within the limit, and three of 0..100 aren't.
 
 ## Exporting
 To keep what you tried, press `x` on any page but the search, type a file's name and press Enter. Esc cancels. Give that file on the command line later, and it's a model like any other.
@@ -81,26 +81,29 @@ A model is named after its file, without the extension, and has that name on eve
 - If that would give two different paths one name, no path is shortened.
 
 ## What's proved
-These hold for any menus and values, once they've been read, and for each call that returns.
+These hold for any menus and values, once the files have been read. They're about the answers that the program gives, and don't rule out a crash in place of an answer.
+
+A value that a setting "allows" is one that passes the program's own test. That this test accepts just the listed choices, or the numbers in the range, is only tested.
 
 **Visibility**
-- A comparison means what its sign says, and is unknown just when one of its values is missing. `not` swaps true and false. A condition with an unknown part is unknown unless its other parts settle it.
+- A comparison means what its sign says, and is unknown just when one of its values is missing. `not` swaps true and false. A condition with an unknown part is unknown unless its known parts settle it. A missing value's range or choices never do: with `n` in 0..9 and missing, `n > 100` is unknown.
 - An entry is called hidden just when a hiding condition holds on it or on a menu around it, and "may be hidden" when none holds but one is unknown. The same goes for graying out an entry that's sure not to be hidden. The visibilities that are stored for each model are these.
 - What's called hidden, or sure not to be, stays so whatever the missing values turn out to be.
 
 **Explanations**
 - The conditions that are blamed are exactly those that give the entry its visibility, each with the entry or menu that it's written on. Unless the entry is shown, there's at least one.
 - The sentence opens with the entry's visibility and names each menu that's to blame. That menu has the same visibility itself.
-- A comparison is picked for highlighting just when no `and` or `or` around it overrules the part that it's in. Those that are picked are enough to decide a true or false condition. For an unknown one, there's at least one, and each lacks a value.
-- The text that's handed to the screen is the condition as written, with just the picked comparisons marked. This takes the reader's word for where each comparison starts and ends.
-- The menus offered for a jump are just those to blame. The settings are just those in the blamed conditions' picked comparisons, and of an unknown comparison, only the missing ones. A hidden entry stays hidden as long as those settings keep their values.
+- A comparison is highlighted unless it's overruled, as the false side of a true `or` is. The highlighted ones are enough to decide a true or false condition. In an unknown condition, at least one is highlighted, and each of those lacks a value.
+- The text that's handed to the screen is the condition as written, with just those comparisons marked. Finding where each one starts and ends in the line is only tested.
+- The menus offered for a jump are just those to blame. The settings offered are just those that are highlighted in the blamed conditions, or where a comparison is unknown, just its missing ones. A hidden entry stays hidden as long as those settings keep their values.
 
 **Fixes**
 - Every fix sets one setting that isn't hardware to a value that it allows. Afterward nothing hides the entry, whatever the missing values are. A fix for a grayed-out entry enables it, and every fix records exactly the visibility that the entry then has.
-- If a single change would do, one is offered: every choice that works, and for a number, the nearest that works. This needs fewer than four billion saved values, each of them one that its setting allows. The reader of saved settings is proved to accept only allowed values. That the allowed values are just the listed choices, or the numbers in the range, is only tested.
+- If a single change would do, one is offered: every choice that works, and for a number, the nearest that works. A change that leaves one of the conditions in the way unknown doesn't count, even if it would work for every value that the missing setting allows.
+- That rule assumes fewer than four billion values, all of them allowed. It's proved that a model's file is accepted only if all of its values are allowed.
 
 **Steps**
-- Each step sets an option to a value that it allows, and that option is shown at that moment. After the last, nothing hides the entry, and if nothing hid it before, nothing grays it out. All of that holds whatever the missing values are. This is checked on every search, before the steps are given, and it's the check that's proved.
+- Each step sets an option to a value that it allows, and that option is shown at that moment. After the last, nothing hides the entry, and if nothing hid it before, nothing grays it out. All of that holds whatever the missing values are. This is checked on every search, and it's proved that steps are given only if they pass.
 - The visibility that the entry is said to end with is right, and the other entries that are listed are just those that would change, each with its true visibility before and after.
 - An entry is called already shown just when it is.
 - That the steps are the fewest, that numbers move no further than they have to, and that "no steps would work" is true are only tested.
@@ -108,20 +111,21 @@ These hold for any menus and values, once they've been read, and for each call t
 **Trials**
 - A trial or an undo changes nothing of the menus, of another model, or of the values that were read from the model's file.
 - A trial sets the values that it names and leaves the rest, and one that changes nothing isn't recorded. An undo drops just the last trial, which brings back the values and visibilities from before it.
-- A model counts as tried just when its values differ from its file's. The reader of a typed value accepts only those that its setting allows.
+- A model counts as tried just when its values differ from its file's. A typed value is accepted only if its setting allows it.
 - `w` lists a setting or an entry just when its value or its visibility differs from the file's.
 - Which trial a key or a typed value makes, and drawing the mark, are only tested.
 
 **Exports**
-- Read with the same description, an export's text gives exactly the model's values, and what's missing stays missing. This is checked on every export, by reading the text back before it's saved, and it's the check that's proved.
-- An export is announced only after the library's call that saves a new file has succeeded, with the present model's text. That this call writes all of it or nothing, under the name that was typed, is only tested, as are the order and spelling of the lines.
+- Read with the same description, an export's text gives exactly the model's values, and what's missing stays missing. This is checked on every export, by reading the text back, and it's proved that the text is saved only if it passes.
+- An export is announced only after Stet's file library reports that it has saved the present model's values as a new file.
+- It's only tested that the library saves all of the file or none, that the file gets the name that was typed, that the message names the right model and file, and how the lines are ordered and spelled.
 - Writing it changes no model or trial, and leaves the page, the row and the way back as they were. That the keys typed into the question don't reach the page is only tested.
 
 **Lists**
 - A search lists an entry whose title has every word of the query, in any case, whether or not it's hidden. Splitting the query into words, folding its case, and matching accents that are encoded differently are only tested.
 - `d` lists an entry just when two models give it different visibilities. A setting counts as differing just when two models disagree on it.
 - A menu lists just its own entries, without the hidden ones unless they're asked for.
-- After every move, trial and undo, the rows of a menu, a search, an explanation, `d` and `w` are those for the present page and model, and so is the answer behind the page of steps.
+- After every move, trial and undo, the rows of a menu, a search, an explanation, `d` and `w` are those for the present page and model, and so are the steps that `s` gives.
 
 A word that's read as a number gives exactly the number that it spells. It's refused just when it spells none, or one outside the limits, and those two are told apart. Splitting a line into words, and what's then done with the number or the refusal, are only tested.
 

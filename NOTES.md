@@ -1,7 +1,7 @@
 # Notes
 
 ## Open questions
-- **Should an export ever replace a file?** The ticket doesn't say, and rule 6 says that no file is ever changed. So a name that's taken is refused, even by an earlier export, and the question stays open for another. Otherwise one slip could overwrite the description or a model's saved settings.
+None.
 
 ## Rules that must always hold
 1. An option is hidden just when one of its own hiding conditions holds, or one of a menu around it. The explanation names that menu.
@@ -17,6 +17,7 @@
 11. A trial never changes a file or another model, and undoing it brings back every answer from before it.
 12. Loaded with the same description, an exported file gives exactly the values that the model had when it was exported, and what was missing is still missing.
 13. It says that a file was written only when all of it was.
+14. An export never replaces a file, even an earlier export.
 
 ## Other rules
 - Graying is inherited from menus, as hiding is. So a fix may reveal an option that stays grayed out, and it then says so.
@@ -28,7 +29,7 @@
 - Every choice that works is offered. For a number, only the working value nearest the saved one is offered, the lower on a tie, or the lowest if the value is missing.
 - A step sets an option that's shown at that moment, and never makes a value missing. The steps are as few as can be, and the same each time.
 - A number in a step goes to the nearest value from which the rest of the list can still be made to work, so earlier steps move least. It's the lower on a tie, or the lowest if the value is missing.
-- A search for steps gives up within two seconds, after a fixed amount of work and not by the clock. Neither options with no bearing on the entry, nor wide ranges that are compared only with fixed numbers, make it give up.
+- A search for steps gives up within two seconds, after a fixed amount of work and not by the clock. Options with no bearing on the entry don't make it give up, and nor does the width of a range that's compared only with fixed numbers. Thousands of fixed numbers that are compared with one range can.
 - Trials add up, belong to one model and last until the program ends. Every page answers as if that model's file held the tried values.
 - A model is marked as tried just while its values differ from its file. Trials that cancel out leave no mark, but `u` still undoes each of them.
 - If the models' names don't fit at the top, the other tried models are counted on a line below the present one, and named as far as there's room.

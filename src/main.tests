@@ -15,7 +15,7 @@ fn disk_with_examples() -> FakeDisk {
 }
 
 with Env = FakeEnv { vars: Map(), arguments: ["menus.txt", "new/office.txt", "travel.txt"] },
-  Fs, Disk = disk_with_examples(),
+  Fs, Disk, FileInfo, FileControl = disk_with_examples(),
   Log = FakeLog.new(),
   Signals = FakeSignals.new(),
   Stdin = FakeStdin { input: [], stays_open: true },
@@ -37,6 +37,24 @@ test "a trial leaves the files as they were" {
   Stdin.after(1s, "/admin\rvtunset\r")
   Stdin.after(2s, "q")
   expect main() == 0 and Stdout.out.contains("(tried)") and Fs.files == before
+}
+
+test "Alt-Backspace leaves an export's question open, so the rest of the name isn't run" {
+  run_as_written()
+  Stdin.after(1s, "\t/boot mode\rstxrepro")
+  Stdin.after(2s, "\x1b\x7f")
+  Stdin.after(3s, "\x15quiet.txt\r")
+  Stdin.after(4s, "\x1bq\x1bu")
+  Stdin.after(5s, "\x03")
+  expect main() == 130 and Fs.files.size == disk_with_examples().files.size + 1
+  expect Fs.files["quiet.txt"].contains("admin_password = set\nsecure_boot = off\n")
+}
+
+test "Esc by itself cancels a question, and a key that comes 100 ms later is a command" {
+  run_as_written()
+  Stdin.after(1s, "x\x1b")
+  Stdin.after(1100ms, "q")
+  expect main() == 0
 }
 
 test "Ctrl-C isn't a success" {

@@ -116,11 +116,8 @@ fn load(options: Options) -> Fleet {
 // Takes over the terminal, runs the view until it ends, and then puts the terminal back.
 fn browse(take fleet: Fleet) -> ui.Ending {
   var state = State { app: App.new(fleet), fleet }
-
-  // The mouse is left to the terminal, so that a condition can be selected and copied.
-  options = ui.Options { uses_mouse: false, uses_alt: false }
   (ending, received) = terminal.full_screen(time_to_stop, screen => with ScreenIo = screen.io() {
-    ui.run(edit state, options, (edit draft, edit provider) => with ui.View = edit provider {
+    ui.run(edit state, view.options(), (edit draft, edit provider) => with ui.View = edit provider {
       view.show(edit draft.app, edit draft.fleet)
     })
   })

@@ -9,7 +9,10 @@ import ./view
 pub const up = "\x1b[A"
 pub const down = "\x1b[B"
 pub const left = "\x1b[D"
-pub const escape = "\x1b"
+
+// Only the pause after it tells Esc from the start of an Alt key. This character stands for one.
+const pause = "\u{e000}"
+pub const escape = "\x1b{pause}"
 
 pub data Screen { fleet: Fleet, app: App, session: ui.Session, frame: Frame }
 
@@ -33,7 +36,7 @@ pub fn after(keys: Str) -> Screen {
 }
 
 pub fn Screen.press(edit self, keys: Str) {
-  @session.send_keys(keys, uses_alt: false)
+  for burst in keys.split_text(pause) { @session.send_keys(burst, view.options().uses_alt) }
   @frame = @session.render((edit provider) => with ui.View = edit provider {
     view.show(edit @app, edit @fleet)
   })

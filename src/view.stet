@@ -16,6 +16,9 @@ import ./widgets { muted }
 
 const chosen_model = Style { color: :cyan, bold: true }
 
+// The mouse is left to the terminal, so that a condition can be selected and copied.
+pub fn options() -> ui.Options { ui.Options { uses_mouse: false, uses_alt: false } }
+
 // This runs again after every key, so change the state only inside a handler.
 pub fn show(edit app: App, edit fleet: Fleet) {
   ui.intercept_keys(event => {

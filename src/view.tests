@@ -1,3 +1,4 @@
+import random
 import system { FakeDisk }
 import ./samples
 import ./screen { after, down, escape, left }
@@ -134,4 +135,73 @@ test "a tried setting's page gives the saved value" {
   expect shown.shows("On travel-13 it's 3") and shown.shows("The saved value is 2.")
   expect shown.shows("By model: office-14 2, travel-13 (tried) 3, prototype 2")
   expect not after("{delay_fix}tc{down}\r").shows("saved value")
+}
+
+test "an Alt key leaves the search and the question of t open" {
+  search = after("/usb\x1bq boot")
+  expect search.app.page == :search("usb boot") and search.shows("USB Boot Startup")
+
+  delay = "\t/boot_delay\rvt"
+  expect after("{delay}1\x1bq2\r").shows("On travel-13 it's 12")
+  expect after("{delay}1{escape}").app.question is none
+}
+
+test "Alt keys edit words as a shell does" {
+  (typed, text) = each(
+    ("usb boot\x1b\x7f", "usb "),
+    ("usb boot\x1bbre", "usb reboot"),
+    ("usb boot\x01\x1bf3", "usb3 boot"),
+    ("usb boot\x01\x1bd", " boot"),
+    ("usb boot\x1b[1;3Dre\x1b[1;3Cs", "usb reboots"),
+  )
+  expect after("/{typed}").app.page == :search(text)
+  expect after("x{typed}").app.question?.typed == text
+}
+
+// Returns what a terminal sends for each key but Esc, with or without Shift and Ctrl.
+fn plain_keys() -> List<Text> {
+  List.filled_by(128, code => "{Char(u8(code))}").filter(key => key != "\x1b")
+    + ["é", "\x1b[Z", "\x1bOP"]
+    + "ABCDFH".chars.map(letter => "\x1b[{letter}")
+    + "2356".chars.map(digit => "\x1b[{digit}~")
+}
+
+// The same with Alt, which has a second form for the keys that move.
+fn alt_keys() -> List<Text> {
+  plain_keys().map(key => "\x1b{key}")
+    + "ABCDFH".chars.map(letter => "\x1b[1;3{letter}")
+    + "2356".chars.map(digit => "\x1b[{digit};3~")
+}
+
+test "no Alt key does anything on any page, or in a search or a question with no text" {
+  page = each("", "m", "mh", "v", "c", "d", "w", "/", "vt", "x", "/boot mode\rs", "/pxe ret\r")
+  var shown = screen.start(samples.laptops(), (80, 14))
+  shown.press("{delay_fix}t{page}{down}")
+  shown.app.notice = "A notice"
+  shown.press("")
+  before = shown.marked_lines()
+  for key in alt_keys() {
+    shown.press(key)
+    expect (key, shown.marked_lines(), shown.session.has_quit()) == (key, before, false)
+  }
+}
+
+test "nothing that's typed into a question or the search is a command, until Enter or Esc" (
+  seed: u64,
+) with Fs, Disk, FileInfo, FileControl = FakeDisk.new() {
+  run_as_written()
+  var rng = random.new(seed)
+
+  // Ctrl-C quits from anywhere.
+  others = plain_keys().filter(key => key is not "\r" | "\x03") + alt_keys()
+  var shown = after("{delay_fix}t{each("/", "vt", "x")}")
+  shown.session.resize((rng.below(100), rng.below(30)))
+  (page, topic) = (copy shown.app.page, shown.app.question?.topic)
+  trials = shown.fleet.models.map(model => copy model.trials)
+  for _ in 0..16 {
+    shown.press(others[rng.below(others.size)])
+    expect shown.app.question?.topic == topic and not shown.session.has_quit()
+    expect if page is :search(_) { shown.app.page is :search(_) } else { shown.app.page == page }
+    expect shown.fleet.models.map(model => copy model.trials) == trials and Fs.files.is_empty()
+  }
 }

@@ -18,6 +18,7 @@ None.
 12. Loaded with the same description, an exported file gives exactly the values that the model had when it was exported, and what was missing is still missing.
 13. It says that a file was written only when all of it was.
 14. An export never replaces a file, even an earlier export.
+15. No text that's typed into a question or the search runs as a command, unless that was left by Enter or Esc. An Alt key is never Esc or a command.
 
 ## Other rules
 - Graying is inherited from menus, as hiding is. So a fix may reveal an option that stays grayed out, and it then says so.
@@ -37,6 +38,7 @@ None.
 - On the page of steps, `c`, `m` and `v` are about the entry that the steps are for, and Enter is about the selected row.
 - A tried value that isn't allowed is refused, and the question stays open for another. One that changes nothing closes it, and is no trial.
 - While a question is open, letters are just typed, and Tab doesn't switch model. Enter with nothing typed leaves it as it is. A refused answer is cleared, ready for another.
+- An Alt key doesn't clear a line that stays until the next key. A terminal sends Alt-Esc as two presses of Esc, and it counts as those.
 - Spaces around a tried value are ignored, so spaces alone count as nothing. In a file's name they're kept, and `~` is only a character.
 - An export leaves the page, row, models, marks and trials as they were. The line that says where it went stays until the next key, which works as usual.
 - `w` lists settings in the order that the description declares them.

@@ -32,6 +32,8 @@ USB Boot has vanished on travel-13. Press Tab to choose that model, type `/usb` 
 
 In a search, letters are just typed. The foot of each page gives the keys that apply there.
 
+In a search or a question, Alt with B, F, Left or Right moves by a word, and Alt with Backspace or D deletes one. Other Alt keys do nothing, and nor does any on another page. A key that comes within 50 ms of Esc counts as an Alt key.
+
 ## Steps and trials
 A fix is one change, which a tester may not be able to make. `s` gives the fewest steps that they can follow in the model's own menus, each on an option that's shown at that moment. On travel-13, `/boot mode`, Enter and `s` give two: set the Administrator Password, and then turn Secure Boot off. The other entries that would end up different are listed below them.
 

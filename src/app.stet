@@ -115,6 +115,7 @@ pub fn App.new(fleet: Fleet) -> App {
 pub fn App.selected_link(self) -> Link? { try @links.get(@selected) }
 pub fn App.select(edit self, row: Size) { @selected = row }
 pub fn App.can_go_back(self) -> Bool { not @history.is_empty() }
+pub fn App.is_typing(self) -> Bool { @question is not none or @page is :search(_) }
 
 // Moves `step` models along, going around at the ends.
 pub fn App.switch_model(edit self, fleet: Fleet, step: Int) {

@@ -1,7 +1,7 @@
 // The frame around every page: the models at the top, and the keys at the bottom.
 import unicode
 import extra/term_ui as ui
-import extra/tui { Run, Style }
+import extra/tui { Key, Run, Style }
 import ./app { App, Question }
 import ./compare_page
 import ./entry_page
@@ -17,11 +17,16 @@ import ./widgets { muted }
 const chosen_model = Style { color: :cyan, bold: true }
 
 // The mouse is left to the terminal, so that a condition can be selected and copied.
-pub fn options() -> ui.Options { ui.Options { uses_mouse: false, uses_alt: false } }
+pub fn options() -> ui.Options { ui.Options { uses_mouse: false, uses_alt: true } }
 
 // This runs again after every key, so change the state only inside a handler.
 pub fn show(edit app: App, edit fleet: Fleet) {
   ui.intercept_keys(event => {
+    // Some handlers ignore what's held with a key, so an Alt key goes on only if it edits text.
+    if event is :key(key, held) and held.has_alt {
+      return not (app.is_typing() and edits_words(key))
+    }
+
     app.notice = none
 
     // Tab would otherwise move the focus, which always belongs on a page's list or input.
@@ -58,6 +63,8 @@ pub fn show(edit app: App, edit fleet: Fleet) {
   ui.key_help()
   questions.show(edit app, edit fleet)
 }
+
+fn edits_words(key: Key) -> Bool { key is :backspace | :left | :right | :char('b' | 'd' | 'f') }
 
 // These have a line of hints to themselves, since the other is full at 80 columns.
 fn step_and_trial_keys(edit app: App, edit fleet: Fleet) {

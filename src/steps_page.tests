@@ -94,6 +94,55 @@ test "the steps follow the trials" {
   expect after("/memory tuning\rs").shows("No steps would work")
 }
 
+fn Screen.missing_rows(self) -> List<Text> { @lines().filter(line => line.starts_with("Missing ")) }
+
+test "a missing value that's in the way is listed, and Enter opens it" {
+  var shown = after("\t\t/chip state\rs")
+  expect shown.shows("No steps are sure to work") and not shown.shows("t try")
+  expect shown.missing_rows() == ["Missing Security chip (tpm)"]
+
+  shown.press("\r")
+  expect shown.shows("Security chip (tpm) On prototype it's missing")
+
+  (value, answer) = each(("v2", "It's already shown"), ("absent", "No steps would work"))
+  shown.press("t{value}\r{escape}")
+  expect shown.shows(answer) and shown.missing_rows() == []
+}
+
+test "a missing value doesn't put sure steps or a known block in doubt" {
+  expect after("\t\t/{each("pxe boot", "debug port", "video")}\rs").shows("No steps would work")
+  expect after("\t\t/usb\rs").rows().first() == "1. Startup > Fast Boot from ? to off"
+}
+
+fn steps_to_tune(mode_rule: Str, tune_rule: Str, saved: Str) -> Screen {
+  menus = """
+    fact memory "Memory": 1..256
+    option mode "Mode": basic, expert
+      {mode_rule}
+    action "Tune"
+      {tune_rule}
+    """
+  var shown = screen.start(samples.fleet_of(menus, [("x", "mode = basic\n{saved}")]))
+  shown.press("/tune\rs")
+  shown
+}
+
+test "a missing value may be in the way of a step" {
+  (saved, answer) = each(
+    ("", "No steps are sure to work"),
+    ("memory = 16", "1 step would"),
+    ("memory = 4", "No steps would work"),
+  )
+  shown = steps_to_tune("gray if memory < 8", "hide if mode == basic", saved)
+  expect shown.shows(answer) and shown.shows("Missing Memory (memory)") == saved.is_empty()
+}
+
+test "a range doesn't settle a missing value, either way" {
+  shown = steps_to_tune("", "hide if mode == basic or memory {each(">", "<=")} 256", "")
+  expect shown.shows("No steps are sure to work")
+  expect shown.missing_rows() == ["Missing Memory (memory)"]
+}
+
 test "an option that's set twice has the right old value each time" {
   menus = """
     menu "M"

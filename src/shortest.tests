@@ -1,5 +1,5 @@
 // Compares the steps with a plain search, which tries every value of every option. Of the program,
-// that only uses the reading of files and `visibility.of`.
+// that only uses the reading of files, the truth of a condition and src/visibility.stet.
 import random
 import ./fleet { Fleet }
 import ./plain_model { World, entry_count, numbers }
@@ -11,20 +11,41 @@ import ./visibility
 // Each setting's value, in order.
 type State = List<Int?>
 
-data Plain { setup: read Setup, id: EntryId, start: State }
+// The goal is to reveal the entry if `reveals`, and otherwise to enable it. A hopeful search takes
+// each condition that's unknown to be false.
+data Plain { setup: read Setup, id: EntryId, start: State, reveals: Bool, is_hopeful: Bool = false }
 
-fn Plain.label(self, id: EntryId, state: State) -> Str {
+fn Plain.new(setup: Setup, id: EntryId, start: State) -> Plain {
+  Plain {
+    setup,
+    id,
+    start,
+    reveals: visibility.of(setup, id, values_of(start)).label.contains("hidden"),
+  }
+}
+
+fn values_of(state: State) -> Values {
   var values = Values()
   for at, slot in state {
     if slot is some(value) { values[SettingId(at)] = value }
   }
 
-  visibility.of(@setup, id, values).label
+  values
+}
+
+fn Plain.label(self, id: EntryId, state: State) -> Str {
+  values = values_of(state)
+  if not @is_hopeful { return visibility.of(@setup, id, values).label }
+
+  holding = visibility.rules_on_trail(@setup, id)
+    .filter(cause => cause.rule.condition.truth(values) == :yes)
+    .map(cause => cause.rule.effect)
+  if holding.has(:hide) { "hidden" } else if holding.has(:gray) { "grayed out" } else { "shown" }
 }
 
 fn Plain.is_goal(self, state: State) -> Bool {
   label = @label(@id, state)
-  label == "shown" or (@label(@id, @start).contains("hidden") and not label.contains("hidden"))
+  label == "shown" or (@reveals and not label.contains("hidden"))
 }
 
 fn Plain.allowed(self, which: Int) -> List<Int> {
@@ -72,12 +93,58 @@ fn Plain.can_finish(self, state: State, rest: [Change]) -> Bool {
   states.any(end => @is_goal(end))
 }
 
+fn Plain.missing(self) -> List<Int> {
+  numbers(0, @start.size - 1).filter(which => @start[which] is none)
+}
+
+// Returns the settings that the entry's conditions read, those that their options' read, and so on.
+fn Plain.settings_in_reach(self) -> List<SettingId> {
+  var entries: List<EntryId> = [@id], found = List<SettingId>()
+  while entries.pop() is some(entry) {
+    for cause in visibility.rules_on_trail(@setup, entry) {
+      for id in cause.rule.condition.settings().filter(id => not found.has(id)) {
+        found.push(id)
+        if @setup.settings[id].source is :option(own) { entries.push(own) }
+      }
+    }
+  }
+
+  found
+}
+
+// Checks an answer with no steps, which lists these settings. With none it's "No steps would work".
+fn Plain.expect_doubts(self, listed: [SettingId]) {
+  expect listed.is_empty() == (Plain { ..self, is_hopeful: true }.fewest_steps() is none)
+  expect listed == @missing().map(which => SettingId(which)).filter(id => listed.has(id))
+  expect listed.all(id => @settings_in_reach().has(id))
+
+  // However the missing values are filled in, only the listed ones make a difference.
+  var rng = random.new(0)
+  for _ in 0..2 * @missing().size {
+    var one = @start, other = @start
+    for which in @missing() {
+      allowed = @allowed(which)
+      one[which] = allowed[rng.below(allowed.size)]
+      other[which] = if listed.has(SettingId(which)) {
+        one[which]
+      } else {
+        allowed[rng.below(allowed.size)]
+      }
+    }
+
+    count = Plain.new(@setup, @id, one).fewest_steps()
+    expect count == Plain.new(@setup, @id, other).fewest_steps()
+    if listed.is_empty() { expect count is none }
+  }
+}
+
 fn expect_plain_answer(setup: Setup, id: EntryId, values: Values) {
   start = List.filled_by(setup.settings.size, at => values.get(SettingId(at)).map(value => value))
-  plain = Plain { setup, id, start }
+  plain = Plain.new(setup, id, start)
   answer = advice.find(setup, id, values)
   :plan(plan) = answer else {
     expect (answer, plain.fewest_steps()) is (:impossible, none) | (:already_shown, some(0))
+    if answer is :impossible { plain.expect_doubts([]) }
     return
   }
 
@@ -141,7 +208,8 @@ fn drawn_rules(count: Int, highs: [Int], edit rng: random.Rng) -> Text {
   text
 }
 
-fn drawn_fleet(highs: [Int], edit rng: random.Rng) -> Fleet {
+// Each value is missing one time in `rarity`.
+fn drawn_fleet(highs: [Int], rarity: Int, edit rng: random.Rng) -> Fleet {
   var menus = "action \"Go\"\n{drawn_rules(2 + rng.below(4), highs, edit rng)}", saved = ""
   for at, high in highs {
     if at == highs.size - 1 {
@@ -150,7 +218,7 @@ fn drawn_fleet(highs: [Int], edit rng: random.Rng) -> Fleet {
       menus.add("option s{at} \"S\": 0..{high}\n{drawn_rules(rng.below(3), highs, edit rng)}")
     }
 
-    if rng.below(12) > 0 { saved.add("s{at} = {rng.below(high + 1)}\n") }
+    if rng.below(rarity) > 0 { saved.add("s{at} = {rng.below(high + 1)}\n") }
   }
 
   samples.fleet_of(menus, [("x", saved)])
@@ -158,7 +226,7 @@ fn drawn_fleet(highs: [Int], edit rng: random.Rng) -> Fleet {
 
 test "the steps are a plain search's, where options lock each other" (seed: u64) {
   var rng = random.new(seed)
-  fleet = drawn_fleet(each(shapes), edit rng)
+  fleet = drawn_fleet(each(shapes), each(12, 3), edit rng)
   for id: EntryId, _ in fleet.setup.entries {
     expect_plain_answer(fleet.setup, id, fleet.models[0].values)
   }

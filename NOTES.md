@@ -13,7 +13,7 @@ None.
 7. Two different paths never give their models the same name.
 8. A number is never read as a different one. It's taken exactly, or refused with its line.
 9. A tester can take every step in the order given, and the entry then really is revealed or enabled, whatever the missing values are.
-10. It says that no steps would work only when that's true.
+10. It says "No steps would work" only when that's true whatever the missing values are.
 11. A trial never changes a file or another model, and undoing it brings back every answer from before it.
 12. Loaded with the same description, an exported file gives exactly the values that the model had when it was exported, and what was missing is still missing.
 13. It says that a file was written only when all of it was.
@@ -31,6 +31,7 @@ None.
 - A step sets an option that's shown at that moment, and never makes a value missing. The steps are as few as can be, and the same each time.
 - A number in a step goes to the nearest value from which the rest of the list can still be made to work, so earlier steps move least. It's the lower on a tie, or the lowest if the value is missing.
 - A search for steps gives up within two seconds, after a fixed amount of work and not by the clock. Options with no bearing on the entry don't make it give up, and nor does the width of a range that's compared only with fixed numbers. Thousands of fixed numbers that are compared with one range can.
+- An entry that may be hidden never gets "No steps would work", even if it's sure to be grayed out, since its steps only have to reveal it.
 - Trials add up, belong to one model and last until the program ends. Every page answers as if that model's file held the tried values.
 - A model is marked as tried just while its values differ from its file. Trials that cancel out leave no mark, but `u` still undoes each of them.
 - If the models' names don't fit at the top, the other tried models are counted on a line below the present one, and named as far as there's room.

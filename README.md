@@ -39,6 +39,13 @@ A fix is one change, which a tester may not be able to make. `s` gives the fewes
 
 `t` tries those steps, a fix, or any value of any setting, even hardware. Write the value as in a model's file, or `?` for missing. Every page then answers as if the file held it, and marks the model as tried. Trials add up, and last until you undo them or quit.
 
+**Missing values.** Steps are given only if they're sure to work. If there are none, `s` searches again, supposing that every comparison with a missing value comes out well, whatever its range and the other comparisons say.
+- If there are still no steps, it says "No steps would work". That's true whatever the missing values are, as for PXE Boot on prototype.
+- Otherwise it says "No steps are sure to work", as for Chip State on prototype, and lists the missing settings that may be why, in the description's order. Enter opens one, and `t` there tries a value.
+- A missing setting is listed if a condition in the way reads it. That's one on the entry or its menus, on an option that might help with those, on one that might help to show that option, and so on. Parts that are settled by known values which no step can change, or needs to, don't count. Nor does the graying of an entry that's sure to be hidden.
+- That lists every missing setting that could change the answer. Where it's hard to tell, it's cautious: the values that would help may contradict each other, or a listed one may turn out not to matter.
+- Both searches share the limit below. If the second reaches it, the answer is the cautious one, and it may list every missing setting that the entry's conditions lead to, settled or not.
+
 **The search's limit.** It gives up after 50 million units of work, and says so. A unit is about one comparison tested, and each combination of values that's looked at costs at least 50 more, so it never looks at more than a million. That took at most half a second when it was measured.
 - Options that no relevant condition reads cost nothing. One that can never be shown, or that no relevant condition wants changed, is set aside before the search starts.
 - A range that's compared only with fixed numbers, facts or variables costs the same however wide it is.
@@ -108,7 +115,8 @@ A value that a setting "allows" is one that passes the program's own test. That 
 - Each step sets an option to a value that it allows, and that option is shown at that moment. After the last, nothing hides the entry, and if nothing hid it before, nothing grays it out. All of that holds whatever the missing values are. This is checked on every search, and it's proved that steps are given only if they pass.
 - The visibility that the entry is said to end with is right, and the other entries that are listed are just those that would change, each with its true visibility before and after.
 - An entry is called already shown just when it is.
-- That the steps are the fewest, that numbers move no further than they have to, and that "no steps would work" is true are only tested.
+- "No steps are sure to work" comes with at least one setting, and each of them is missing.
+- That the steps are the fewest, that numbers move no further than they have to, that "No steps would work" is true, and that the right missing settings are listed are only tested.
 
 **Trials**
 - A trial or an undo changes nothing of the menus, of another model, or of the values that were read from the model's file.
@@ -140,6 +148,7 @@ The proofs mostly start after the files are read, and stop before anything is dr
 - Against that model too: the lines of an export, and that one made after up to six trials loads as the tried values.
 - On a simulated disk that's full, or that fails or loses power at each call in turn: that an exported file is whole or absent, and is there if it was announced. Of several exports to one name at once, just one succeeds.
 - Against a plain search that tries every value of every option: the number of steps, how far each number moves, and whether there are any. That's on the same setups, and on generated ones with up to seven options that lock each other, or three numbers that have to line up.
+- Against that search too, with the missing values filled in at random: that "No steps would work" stays true, and that a missing setting that isn't listed doesn't change the number of steps.
 - On generated widths: that no more neighboring models would fit in `c` and `d`.
 - Against a model of its own: a search by names, help texts and menus' titles, for facts, and the order of the matches.
 - Against another: the models' names, for up to five paths that share folders and file names.

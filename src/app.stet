@@ -286,7 +286,11 @@ fn App.list_links(self, fleet: Fleet) -> List<Link> {
     :comparison(id) => comparison_links(fleet.setup, id)
     :differences =>
       fleet.setup.entries_where(id => fleet.visibility_differs(id)).map(id => Link.entry(id))
-    :steps(_) => if @steps is :plan(plan) { plan_links(fleet.setup, plan) } else { [] }
+    :steps(_) => match @steps {
+      :plan(plan) => plan_links(fleet.setup, plan)
+      :unsure(missing) => missing.map(id => Link.setting(id))
+      else => []
+    }
     :trials => trial_links(fleet.setup, model)
     :search(query) => search.entries(fleet.setup, query).map(id => Link.entry(id))
       + search.settings_outside_menus(fleet.setup, query).map(id => Link.setting(id))

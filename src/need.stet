@@ -6,6 +6,12 @@ import ./setup { SettingId }
 // With no parts, `all_of` is always met and `any_of` never is.
 pub type Need = answer(Comparison, Truth) | all_of(List<Need>) | any_of(List<Need>)
 
+// How to take a comparison with a value that's missing for good.
+pub type Outlook =
+  | sure     // It's never met.
+  | hopeful  // It's always met.
+  | open     // It's left in the need, to show that the value has a bearing.
+
 pub spec fn meets(values: Values, need: Need) -> Bool {
   match need {
     :answer(comparison, wanted) => comparison.truth(values) == wanted
@@ -30,19 +36,34 @@ pub spec fn differ_only_in(a: Values, b: Values, movable: Set<SettingId>) -> Boo
 
 // Returns what it takes for a condition to have this answer. The settings that aren't movable are
 // replaced by their values, and the parts that those settle are left out.
-pub fn of(condition: Condition, wanted: Truth, values: Values, movable: Set<SettingId>) -> Need {
+pub fn of(
+  condition: Condition,
+  wanted: Truth,
+  values: Values,
+  movable: Set<SettingId>,
+  outlook: Outlook,
+) -> Need {
   require wanted != :unknown
   claim every later: Values {
-    if differ_only_in(values, later, movable) {
+    if outlook != :hopeful and differ_only_in(values, later, movable) {
       meets(later, result) == (meaning(condition, later) == wanted)
     }
   }
 
+  // A hopeful need fails only where the known values give the opposite answer by themselves.
+  claim every later: Values {
+    if outlook == :hopeful
+        and differ_only_in(values, later, movable)
+        and every id in movable { later.has(id) } {
+      meets(later, result) == (meaning(condition, later) != wanted.negated())
+    }
+  }
+
   match condition {
-    :compare(comparison) => of_comparison(comparison, wanted, values, movable)
-    :negation(inner) => of(inner, wanted.negated(), values, movable)
+    :compare(comparison) => of_comparison(comparison, wanted, values, movable, outlook)
+    :negation(inner) => of(inner, wanted.negated(), values, movable, outlook)
     :all_of(parts) | :any_of(parts) => {
-      needs = parts.map(part => of(part, wanted, values, movable))
+      needs = parts.map(part => of(part, wanted, values, movable, outlook))
       if (condition is :all_of(_)) == (wanted == :yes) { all_of(needs) } else { any_of(needs) }
     }
   }
@@ -53,9 +74,15 @@ fn of_comparison(
   wanted: Truth,
   values: Values,
   movable: Set<SettingId>,
+  outlook: Outlook,
 ) -> Need {
-  left = pinned(comparison.left, values, movable) else return :any_of([])
-  right = pinned(comparison.right, values, movable) else return :any_of([])
+  sides = (pinned(comparison.left, values, movable), pinned(comparison.right, values, movable))
+  (some(left), some(right)) = sides else return match outlook {
+    :sure => :any_of([])
+    :hopeful => :all_of([])
+    :open => :answer(comparison, wanted)
+  }
+
   if left is :setting(_) or right is :setting(_) {
     return :answer(Comparison { ..comparison, left, right }, wanted)
   }

@@ -17,7 +17,7 @@ fn hidden_by(text: Str) -> Fleet {
 
 fn need_to_reveal(fleet: Fleet) -> Need {
   options = Set.of([SettingId(0), SettingId(1), SettingId(2)])
-  of(fleet.setup.entries[3].rules[0].condition, :no, fleet.models[0].values, options)
+  of(fleet.setup.entries[3].rules[0].condition, :no, fleet.models[0].values, options, :sure)
 }
 
 fn obstacles_of(text: Str) -> Text {

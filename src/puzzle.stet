@@ -1,14 +1,14 @@
 // The part of a model's menus that has a bearing on one entry, and which steps are worth trying.
 import ./budget { Budget }
 import ./condition { Values }
-import ./need { Need }
+import ./need { Need, Outlook }
 import ./setup { Effect, EntryId, SettingId, Setup }
 
 // What it takes for an entry to be revealed or shown, and how much work it is to test that.
 pub data Lock { need: Need, cost: Int }
 
 // `locks` has each option that a shortest list of steps might set, and the needs read no other
-// setting. `readers` gives the options whose locks read each of them.
+// setting, unless the outlook is open. `readers` gives the options whose locks read each of them.
 pub data Puzzle { goal: Lock, locks: Map<SettingId, Lock>, readers: Map<SettingId, Set<SettingId>> }
 
 // The goal is that no rule with one of these effects holds on the entry, or might.
@@ -17,21 +17,38 @@ pub fn Puzzle.new(
   id: EntryId,
   effects: [Effect],
   values: Values,
+  outlook: Outlook,
   edit budget: Budget,
 ) -> Puzzle {
   var movable = Set<SettingId>()
   for setting: SettingId, described in setup.settings {
+    // No step can improve on a missing value that meets every comparison.
+    if outlook == :hopeful and not values.has(setting) { continue }
     if described.source is :option(_) { movable.add(setting) }
   }
 
   // An option that will never be set may settle a condition, and so rule out others in turn.
   loop {
-    goal = lock_on(setup, id, effects, values, movable, edit budget)
-    puzzle = gather(setup, goal, values, movable, edit budget)
-    kept = puzzle.unlockable(values, edit budget)
+    goal = lock_on(setup, id, effects, values, movable, outlook, edit budget)
+    puzzle = gather(setup, goal, values, movable, outlook, edit budget)
+    kept = puzzle.unlockable(values, outlook, edit budget)
     if kept.size == movable.size { return puzzle }
     movable = kept
   }
+}
+
+// Returns the missing settings that could make a difference to the steps for that goal.
+pub fn missing_with_bearing(
+  setup: Setup,
+  id: EntryId,
+  effects: [Effect],
+  values: Values,
+  edit budget: Budget,
+) -> Set<SettingId> {
+  puzzle = Puzzle.new(setup, id, effects, values, :open, edit budget)
+  answers = ([puzzle.goal] + puzzle.locks.values()).flat_map(lock => lock.need.answers())
+  read = answers.flat_map(((comparison, _)) => comparison.settings())
+  Set.of(read.filter(setting => not values.has(setting)))
 }
 
 fn lock_on(
@@ -40,13 +57,16 @@ fn lock_on(
   effects: [Effect],
   values: Values,
   movable: Set<SettingId>,
+  outlook: Outlook,
   edit budget: Budget,
 ) -> Lock {
   var parts = List<Need>()
   for owner in setup.trail(id) {
     budget.spend(1 + setup.entries[owner].rules.sum(rule => rule.text.size))
     for rule in setup.entries[owner].rules {
-      if effects.has(rule.effect) { parts.push(need.of(rule.condition, :no, values, movable)) }
+      if effects.has(rule.effect) {
+        parts.push(need.of(rule.condition, :no, values, movable, outlook))
+      }
     }
   }
 
@@ -68,15 +88,16 @@ fn gather(
   take goal: Lock,
   values: Values,
   movable: Set<SettingId>,
+  outlook: Outlook,
   edit budget: Budget,
 ) -> Puzzle {
-  var options = Set.of(helpers(goal.need, values))
+  var options = Set.of(helpers(goal.need, values, movable))
   var puzzle = Puzzle { goal, locks: Map(), readers: Map() }
   while puzzle.locks.size < options.size {
     option = copy options.key_at(puzzle.locks.size)
     :option(entry) = setup.settings[option].source else panic("only an option is movable")
-    lock = lock_on(setup, entry, Effect.all, values, movable, edit budget)
-    options.extend(helpers(lock.need, values))
+    lock = lock_on(setup, entry, Effect.all, values, movable, outlook, edit budget)
+    options.extend(helpers(lock.need, values, movable))
     for (comparison, _) in lock.need.answers() {
       for read in comparison.settings() { puzzle.readers.get_or_insert(read, Set()).add(option) }
     }
@@ -89,23 +110,29 @@ fn gather(
 
 // Returns the settings whose changing could help to meet a need. One that already compares as it
 // should with a fixed value can only do harm.
-fn helpers(part: Need, values: Values) -> List<SettingId> {
+fn helpers(part: Need, values: Values, movable: Set<SettingId>) -> List<SettingId> {
   part.answers()
     .filter(
       ((comparison, wanted)) => comparison.truth(values) != wanted or comparison.settings().size > 1
     )
     .flat_map(((comparison, _)) => comparison.settings())
+    .filter(id => movable.has(id))
 }
 
 // Leaves out the options that can never be shown, such as two that lock each other.
-fn Puzzle.unlockable(self, values: Values, edit budget: Budget) -> Set<SettingId> {
+fn Puzzle.unlockable(
+  self,
+  values: Values,
+  outlook: Outlook,
+  edit budget: Budget,
+) -> Set<SettingId> {
   var found = Set<SettingId>(), pending = Set.of(@locks.keys())
   while not pending.is_empty() {
     for option in replace(edit pending, Set()) {
       if found.has(option) { continue }
 
       budget.spend(@locks[option].cost)
-      if could_be_met(@locks[option].need, values, found) {
+      if could_be_met(@locks[option].need, values, found, outlook) {
         found.add(option)
         if @readers.get(option) is some(readers) { pending.add_all(readers) }
       }
@@ -116,12 +143,13 @@ fn Puzzle.unlockable(self, values: Values, edit budget: Budget) -> Set<SettingId
 }
 
 // Supposes that a comparison can have any answer once one of its settings can change.
-fn could_be_met(part: Need, values: Values, movable: Set<SettingId>) -> Bool {
+fn could_be_met(part: Need, values: Values, movable: Set<SettingId>, outlook: Outlook) -> Bool {
   match part {
-    :answer(comparison, _) =>
-      part.is_met(values) or comparison.settings().any(id => movable.has(id))
-    :all_of(parts) => parts.all(inner => could_be_met(inner, values, movable))
-    :any_of(parts) => parts.any(inner => could_be_met(inner, values, movable))
+    :answer(comparison, _) => part.is_met(values)
+      or comparison.settings().any(id => movable.has(id))
+      or (outlook == :open and comparison.truth(values) == :unknown)
+    :all_of(parts) => parts.all(inner => could_be_met(inner, values, movable, outlook))
+    :any_of(parts) => parts.any(inner => could_be_met(inner, values, movable, outlook))
   }
 }
 

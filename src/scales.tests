@@ -13,7 +13,7 @@ fn tried(condition: Str, saved: Str, reach: Int = 1) -> (List<Int>, Bool) {
   fleet = samples.fleet_of(menus, [("x", saved)])
   (n, values, domain) = (SettingId(0), fleet.models[0].values, fleet.setup.settings[0].domain)
   var budget = Budget { left: 10_000 }
-  puzzle = Puzzle.new(fleet.setup, EntryId(2), [:hide], values, edit budget)
+  puzzle = Puzzle.new(fleet.setup, EntryId(2), [:hide], values, :sure, edit budget)
   scales = Scales.new(fleet.setup, puzzle, values, reach, edit budget)
   candidates = scales.candidates(n, domain, values.get(n), edit budget)
   (candidates.map(candidate => candidate.value), scales.leaves_out_values(n, domain, candidates))

@@ -143,8 +143,10 @@ fn expect_plain_answer(setup: Setup, id: EntryId, values: Values) {
   plain = Plain.new(setup, id, start)
   answer = advice.find(setup, id, values)
   :plan(plan) = answer else {
-    expect (answer, plain.fewest_steps()) is (:impossible, none) | (:already_shown, some(0))
+    expect (answer, plain.fewest_steps()) is (:impossible | :unsure(_), none)
+      | (:already_shown, some(0))
     if answer is :impossible { plain.expect_doubts([]) }
+    if answer is :unsure(missing) { plain.expect_doubts(missing) }
     return
   }
 

@@ -5,6 +5,7 @@ part proofs/steps
 import ./budget { Budget }
 import ./changes { Change, value_after }
 import ./condition { Values }
+import ./doubts
 import ./fixes
 import ./puzzle { Puzzle }
 import ./setup { Effect, EntryId, SettingId, Setup }
@@ -14,7 +15,12 @@ import ./visibility { Visibility, is_free_of, verdict, verdict_stands }
 // README.md gives this limit, and test/large_steps.stet checks that it takes under two seconds.
 pub const work_limit = 50_000_000
 
-pub type Answer = plan(Plan) | already_shown | impossible | gave_up
+pub type Answer =
+  | plan(Plan)
+  | already_shown
+  | impossible                        // whatever the missing values are
+  | unsure(missing: List<SettingId>)  // No steps are sure to work, and these may be why.
+  | gave_up
 
 // `outcome` is the entry's visibility after the steps.
 pub data Plan { steps: List<Change>, outcome: Visibility, side_effects: List<SideEffect> }
@@ -61,14 +67,22 @@ pub fn find(setup: Setup, id: EntryId, values: Values, limit: Int = work_limit) 
       and foretells(setup, id, values, changes.applied(values, plan.steps), plan)
   }
 
+  claim if result is :unsure(missing) {
+    missing.size > 0 and every setting in missing { not values.has(setting) }
+  }
+
   before = visibility.of(setup, id, values)
   if before == :shown { return :already_shown }
 
   effects: List<Effect> = if before is :hidden | :maybe_hidden { [:hide] } else { [:hide, :gray] }
   var budget = Budget { left: limit }
-  puzzle = Puzzle.new(setup, id, effects, values, edit budget) catch _ { return :gave_up }
+  puzzle = Puzzle.new(setup, id, effects, values, :sure, edit budget) catch _ { return :gave_up }
   found = shortest.steps(setup, puzzle, values, edit budget) catch _ { return :gave_up }
-  steps = found else return :impossible
+  steps = found else {
+    missing = doubts.find(setup, id, effects, values, edit budget)
+    return if missing.is_empty() { :impossible } else { :unsure(missing) }
+  }
+
   if not check(setup, id, values, steps) { panic("the search finds only steps that work") }
   :plan(plan_of(setup, id, values, changes.applied(values, steps), steps))
 }

@@ -4,6 +4,10 @@ import ./samples
 // Returns the steps as in "lock=off size=4096", or else the kind of answer.
 fn answer_for(fleet: Fleet, model: Size, title: Str, limit: Int = 2_000_000) -> Text {
   answer = find(fleet.setup, samples.entry_titled(fleet, title), fleet.models[model].values, limit)
+  if answer is :unsure(missing) {
+    return "unsure: {missing.map(id => copy fleet.setup.settings[id].name).join(" ")}"
+  }
+
   :plan(plan) = answer else return "{answer}"
   plan.steps
     .map(step => {
@@ -28,7 +32,7 @@ test on_laptop {
   3, "Restore Factory Keys" => "boot_mode=uefi admin_password=set secure_boot=on"
   0, "Memory Tuning"        => "impossible"
   0, "Debug Port"           => "impossible"
-  2, "Security Chip"        => "impossible"
+  2, "Security Chip"        => "unsure: tpm"
   2, "Show Logo"            => "fast_boot=off"
   0, "Language"             => "already_shown"
 }
@@ -84,6 +88,57 @@ test "it gives up, and doesn't say that no steps would work, if it can't try eno
 
   for limit in 0..3000 by 10 {
     expect steps_to_go(lock_and_size, "size = 0", limit) is "gave_up" | "lock=off size=4096 lock=on"
+  }
+}
+
+// Returns the answer for an entry with these rules. The values of x, y, z and `lost` are missing.
+fn with_missing(rules: Str, limit: Int = 2_000_000) -> Text {
+  menus = """
+    fact x "X": 0..9
+    fact y "Y": 0..9
+    variable z "Z": 0..9
+    fact one "One": 0..9
+    option free "Free": 0..9
+    option stuck "Stuck": 0..9
+      gray if one == 1 or y == 1
+    menu "Menu"
+      hide if y == 1
+      option behind "Behind": 0..9
+    option lost "Lost": 0..9
+      gray if z == 1
+    action "Go"
+      {rules.replace("; ", "\n  ")}
+    """
+  steps_to_go(menus, "one = 1\nfree = 0\nstuck = 0\nbehind = 0", limit)
+}
+
+test with_missing {
+  "hide if z == 1 or x == 1"                    => "unsure: x z"
+  "hide if behind == 0"                         => "unsure: y"
+  "hide if lost == 0"                           => "unsure: z lost"
+  "hide if behind < x"                          => "unsure: x y"
+  "hide if x == 1 or (one == 2 and y == 1)"     => "unsure: x"
+  "hide if x == 1 or behind == 1"               => "unsure: x"
+  "hide if x == 1 and stuck == 0"               => "unsure: x"
+  "hide if x == 1 or free == 0; gray if y == 1" => "unsure: x"
+  "hide if x == 1; gray if y == 1"              => "unsure: x y"
+  "hide if x == 1; gray if true"                => "unsure: x"
+  "hide if x == 1 or x != 1"                    => "unsure: x"
+  "hide if x == 1 or one == 1"                  => "impossible"
+  "hide if x == 1 or stuck == 0"                => "impossible"
+  "gray if x == 1 or free < 5 or free > 3"      => "impossible"
+  "hide if x == 1 and free == 0"                => "free=1"
+}
+
+test "wherever the work runs out, no missing value that matters is left out" {
+  answers =
+    Set.of(List.filled_by(300, at => with_missing("hide if behind == 0; gray if x == 1", 5 * at)))
+  expect answers.keys() == ["gave_up", "unsure: x y", "unsure: y"]
+}
+
+test "running out of work raises no doubt if no value is missing" {
+  for limit in 0..100 {
+    expect with_missing("hide if one == 1", limit) is "gave_up" | "impossible"
   }
 }
 

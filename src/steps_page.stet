@@ -1,4 +1,5 @@
-// The steps that would reveal or enable an entry, and the other entries that they'd change.
+// The steps that would reveal or enable an entry, and the other entries that they'd change. If
+// none are sure to work, it lists the missing values that may be why.
 import extra/term_ui as ui
 import ./app { App }
 import ./changes
@@ -23,6 +24,14 @@ pub fn show(edit app: App, fleet: Fleet, id: EntryId) {
       app.select(ui.list("steps", app.links.size, app.selected, row => {
         plan_row(fleet.setup, model, plan, row, row == app.selected)
       }))
+    } else if answer is :unsure(missing) {
+      ui.separator()
+      app.select(ui.list("missing", missing.size, app.selected, row => {
+        setting = fleet.setup.settings[missing[row]]
+        widgets.kind_row("Missing", () => {
+          widgets.cell("{setting.title} ({setting.name})", row == app.selected)
+        })
+      }))
     } else {
       ui.spacer()
     }
@@ -36,6 +45,7 @@ fn summary(id: EntryId, model: Model, answer: Answer) -> Text {
     :already_shown => "It's already shown on {model.name}."
     :impossible =>
       "No steps would work: nothing that a tester can do in the menus is sure to {goal}."
+    :unsure(_) => "No steps are sure to work on {model.name}. Missing values may be why."
     :gave_up => "The search was too large, and gave up. There may still be steps that {goal}."
   }
 }

@@ -9,6 +9,7 @@ fn numbered(count: Size, text: fn(Int) -> Text, separator: Str = "\n") -> Text {
 
 // `Needle` has 20,000 options around it that have no bearing on it. `Maze` has 2^40 ways to be
 // revealed, and `Knot` has none, though only trying every pair of numbers would show that.
+// `Tangle` is that knot behind a missing value, and `Fog` waits for 20,000 missing values.
 fn menus() -> Text {
   """
     option lock "Lock": off, on
@@ -22,6 +23,11 @@ fn menus() -> Text {
     option high "High": 0..0xFFFFFFFF
     action "Knot"
       hide if low >= high or high >= low
+    action "Tangle"
+      hide if f7 == off or low >= high or high >= low
+    action "Fog"
+      hide if lock == on or {numbered(20_000, at => "f{at} == off", " or ")}
+    {numbered(20_000, at => "fact f{at} \"Fact {at}\": off, on")}
     {numbered(20_000, at => "option o{at} \"Option {at}\": off, on\n  gray if size > {at}")}
     """
 }
@@ -32,7 +38,13 @@ fn main() {
 
   var program = driver.start(["menus.txt", "m.txt"])
   program.wait_for("Lock")
-  for (title, answer) in [("maze", "gave up"), ("knot", "gave up"), ("needle", "3 steps would")] {
+  for (title, answer) in [
+    ("maze", "gave up"),
+    ("knot", "gave up"),
+    ("tangle", "Fact 7 (f7)"),
+    ("fog", "Fact 0 (f0)"),
+    ("needle", "3 steps would"),
+  ] {
     program.press("/{title}\r", "Conditions")
     program.press_promptly("s", answer)
   }

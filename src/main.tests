@@ -278,3 +278,44 @@ test "any paths get the names that a plain model gives them" (
   expect model_names(paths.map(path => path.text()))
     == paths.map(path => plain_name(path, paths, are_distinct))
 }
+
+fn undecodable(stem: [u8]) -> Text { "{system.decode_file_name(stem)}.txt" }
+
+// Runs the program with a model at each path, and quits it if it starts.
+fn exit_code_with(paths: [Text]) -> u8 {
+  for path in paths { Fs.files[path] = [] }
+  Env.arguments = ["menus.txt"] + paths
+  Stdin.after(1s, "q")
+  main()
+}
+
+test "two models that unreadable characters would give one name are refused" {
+  run_as_written()
+  (first, second): (Text, Text) = each(
+    (undecodable([0xb2, 0xe2, 0xca, 0xd4]), undecodable([0xc1, 0xbf, 0xb2, 0xfa])),
+    ("caf{undecodable([0xe8])}", "caf{undecodable([0xe9])}"),
+    ("a\x01.txt", "a\x02.txt"),
+    ("a?.txt", "a\x01.txt"),
+    ("a\u{200e}b.txt", "ab.txt"),
+    ("a\tb.txt", "a b.txt"),
+    ("a\n.txt", "a.txt"),
+    ("\x01/s.txt", "\x02/s.txt"),
+  )
+  expect exit_code_with(["prototype.txt", first, second]) == 2
+  expect Log.lines is [line] and line.starts_with("setup-options: models 2 and 3 need renaming")
+}
+
+test "an unreadable name loads if it's like no other" {
+  run_as_written()
+  (first, second): (Text, Text) = each(
+    ("caf{undecodable([0xe8])}", "office-14.txt"),
+    ("测试.txt", "量产.txt"),
+    ("office-14.txt", "office-14.txt"),
+    ("a\x01.txt", "a\x01.txt"),
+    ("a\x01.txt", "a\x01\x01.txt"),
+    ("a\x01.txt", "a\t.txt"),
+    ("\x01/a.txt", "\x02/b.txt"),
+    ("a b.txt", "a  b.txt"),
+  )
+  expect exit_code_with([first, second]) == 0
+}

@@ -319,3 +319,39 @@ test "an unreadable name loads if it's like no other" {
   )
   expect exit_code_with([first, second]) == 0
 }
+
+// Returns how the screen names a model at its top, in a sentence, in a title and over a column.
+fn drawings_of(name: Str) -> List<Text> {
+  var shown = screen.start(samples.fleet_of("action \"A\"", [(name, "")]), (60, 10))
+  var drawings: List<Text> = [shown.frame.text().cut('\n').0]
+  for key in ["e", "w", "{screen.escape}c"] {
+    shown.press(key)
+    drawings.push(shown.frame.text().lines()[1..].join("\n"))
+  }
+
+  drawings
+}
+
+test "no two names that load are drawn alike anywhere, unless both are readable" {
+  run_as_written()
+  readable: List<Text> = ["", "?", " ", "\u{301}"]
+  pieces = readable
+    + ["\x01", "\t", "\n", "\r", "\u{85}", "\u{200e}", "\u{2028}", system.decode_file_name([0xe8])]
+  (start, end) = each(("m", ""), ("", "m"), ("m", "m"), ("model-", "m"))
+  var named = Map<Text, List<(Text, Bool)>>()
+  for first in pieces {
+    for second in pieces {
+      name = "{start}{first}{second}{end}"
+      is_readable = readable.has(first) and readable.has(second)
+      for drawing in drawings_of(name) {
+        edit alike = named.get_or_insert(drawing, [])
+        for (other, is_other_readable) in alike {
+          if other == name or (is_readable and is_other_readable) { continue }
+          expect loaded_names(["{other}.txt", "{name}.txt"]) fails LoadFailure { .. }
+        }
+
+        alike.push((name, is_readable))
+      }
+    }
+  }
+}

@@ -10,7 +10,7 @@ None.
 4. Any single change that's offered as a fix really does reveal the option. If there's such a change, one is offered.
 5. A search finds an option whether or not it's hidden.
 6. A mistake in a file is reported with its line, and never skipped. No file is ever changed: an export only makes a new one.
-7. Two different paths never give their models the same name.
+7. Two different paths never give their models the same name, and unreadable characters never give them the same name on screen.
 8. A number is never read as a different one. It's taken exactly, or refused with its line.
 9. A tester can take every step in the order given, and the entry then really is revealed or enabled, whatever the missing values are.
 10. It says "No steps would work" only when that's true whatever the missing values are.
@@ -55,5 +55,6 @@ None.
 - A model whose name would be another's path, as with `a.txt.bak` beside `a.txt`, is named by its whole path, unless it's shortened as one of several files with the same name.
 - Each set of files with the same name is shortened by itself, so `x/v1/s.txt`, `x/v2/s.txt`, `y/v1/t.txt` and `y/v2/t.txt` all lose their first folder.
 - A leading `/` is dropped if the paths share it, but doesn't count as a folder that's left, so no model's name is empty.
+- If either of two models' names has an unreadable character, they clash when their words look the same in any place on the screen, however wide the gaps. So a tab or a line break can clash with a space.
 - Parentheses and `not` nest at most 500 deep.
-- The exit code is 1 for a bad file or no terminal, 2 for a bad command line, and 130 after Ctrl-C.
+- The exit code is 1 for a bad file or no terminal, 2 for a bad command line or names that clash, and 130 after Ctrl-C.

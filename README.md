@@ -88,6 +88,7 @@ A model is named after its file, without the extension, and has that name on eve
 - Files that would get the same name are named by their paths as they were typed, without the leading folders that all of those paths share. So `exports/v1/travel.txt`, `exports/v2/travel.txt` and `exports/v2/office.txt` are `v1/travel.txt`, `v2/travel.txt` and `office`.
 - The file's name goes too, if every model has exactly that file name and each still has a folder left. So `exports/office-14/settings.txt` and `exports/travel-13/settings.txt` are `office-14` and `travel-13`.
 - If that would give two different paths one name, no path is shortened.
+- A byte that isn't UTF-8 or a control character can't be shown, and most are drawn as `?`. If that would give two different paths one name on screen, the program exits with 2, and says by their positions which two models need renaming. Otherwise such files load. Readable names that merely look alike, such as a Latin `a` and a Cyrillic `а`, aren't caught.
 
 ## What's proved
 These hold for any menus and values, once the files have been read. They're about the answers that the program gives, and don't rule out a crash in place of an answer.
@@ -139,7 +140,7 @@ A value that a setting "allows" is one that passes the program's own test. That 
 
 A word that's read as a number gives exactly the number that it spells. It's refused just when it spells none, or one outside the limits, and those two are told apart. Splitting a line into words, and what's then done with the number or the refusal, are only tested.
 
-Two different paths never give their models the same name: the shortened names are checked on every run, and the ones that replace them after a clash are proved to differ. Which name a model gets is only tested. The compiler also checks that the program does nothing to files but read them and save new ones.
+Two different paths never give their models the same name: the shortened names are checked on every run, and the ones that replace them after a clash are proved to differ. That's about the names as texts. Which name a model gets, and that two are refused if unreadable characters would make them the same on screen, are only tested. The compiler also checks that the program does nothing to files but read them and save new ones.
 
 ## What's only tested
 The proofs mostly start after the files are read, and stop before anything is drawn. Most of the rest is compared with a plain model, src/plain_model.tests, on generated setups with five entries, four settings and three models. Those have facts, options, negative numbers and missing values. They're written out as files, and the tests press keys and read the screen.

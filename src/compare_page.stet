@@ -1,5 +1,4 @@
 // Tables with a column for each model: one entry and its settings, or all the entries that differ.
-import unicode
 import extra/term_ui as ui
 import extra/tui { Style }
 import ./app { App, Link }
@@ -70,7 +69,7 @@ fn model_table(edit app: App, fleet: Fleet, cell: fn(Link, Model, Bool)) {
   ui.with_size((screen_width, _) => ui.column(height: :fill, () => {
     room = screen_width - name_width - 1  // for the scroll bar
     widths = fleet.models.map(model => {
-      max(min(unicode.display_width(model.name), room - column_gap), widgets.visibility_width)
+      max(min(tui.display_width(model.name), room - column_gap), widgets.visibility_width)
     })
 
     (first, count) = columns_to_show(widths, Int(app.model), room)

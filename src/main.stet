@@ -11,6 +11,7 @@ import ./app { App }
 import ./condition { Values }
 import ./description
 import ./fleet { Fleet }
+import ./name_clash
 import ./saved_settings
 import ./source_lines { Mistake }
 import ./view
@@ -28,7 +29,7 @@ type ModelFiles = List<cli.File> where it.size > 0
 
 Options is cli.Cli { menus as "MENUS", models as "MODEL" }
 
-type LoadFailure { message: Text }
+type LoadFailure { message: Text, exit_code: u8 = 1 }
 
 // All that a key can change.
 type State { app: App, fleet: Fleet }
@@ -103,8 +104,14 @@ fn model_names(paths: [Text]) -> List<Text> {
 }
 
 fn load(options: Options) -> Fleet {
+  paths = options.models.map(file => copy file.text())
+  names = model_names(paths)
+  if name_clash.find(paths, names) is some((a, b)) {
+    reason = "unreadable characters give {paths[a]} and {paths[b]} the same name on screen"
+    fail LoadFailure { message: "models {a + 1} and {b + 1} need renaming: {reason}", exit_code: 2 }
+  }
+
   setup = read_file(options.menus, text => description.parse(text))
-  names = model_names(options.models.map(file => copy file.text()))
   var saved = List<(Text, Values)>()
   for at, file in options.models {
     saved.push((names[at], read_file(file, text => saved_settings.parse(text, setup))))
@@ -130,7 +137,7 @@ fn browse(take fleet: Fleet) -> ui.Ending {
 fn main() -> u8 {
   options = cli.read<Options>("setup-options") catch e { return cli.report(e) }
   fleet = load(options) catch e {
-    return io.report(1, "setup-options: {system.unquoted_line(e.message)}")
+    return io.report(e.exit_code, "setup-options: {system.unquoted_line(e.message)}")
   }
 
   ending = browse(fleet) catch e {

@@ -337,7 +337,8 @@ test "no two names that load are drawn alike anywhere, unless both are readable"
   readable: List<Text> = ["", "?", " ", "\u{301}"]
   pieces = readable
     + ["\x01", "\t", "\n", "\r", "\u{85}", "\u{200e}", "\u{2028}", system.decode_file_name([0xe8])]
-  (start, end) = each(("m", ""), ("", "m"), ("m", "m"), ("model-", "m"))
+  (start, end) =
+    each(("m", ""), ("", "m"), ("m", "m"), ("model-", "m"), ("wider-than-a-column", ""))
   var named = Map<Text, List<(Text, Bool)>>()
   for first in pieces {
     for second in pieces {

@@ -1,5 +1,4 @@
 // The frame around every page: the models at the top, and the keys at the bottom.
-import unicode
 import extra/term_ui as ui
 import extra/tui { Key, Run, Style }
 import ./app { App, Question }
@@ -136,7 +135,7 @@ fn model_bar(app: App, fleet: Fleet) {
   ui.row(gap: 1, () => {
     ui.label("Model:")
     ui.with_size(height: :fit, (columns, _) => {
-      if names.sum(name => unicode.display_width(name) + 2) > columns {
+      if names.sum(name => tui.display_width(name) + 2) > columns {
         name = Run { text: "[{names[Int(app.model)]}]", style: chosen_model }
         ui.styled_text([name, Run { text: " {Int(app.model) + 1} of {names.size}" }])
         other_tried_models(app, fleet)

@@ -1,5 +1,4 @@
 // Pieces of the screen that several pages use.
-import unicode
 import extra/term_ui as ui
 import extra/tui { Run, Style }
 import ./condition { Values }
@@ -68,7 +67,7 @@ pub fn path_cell(setup: Setup, id: EntryId, is_selected: Bool) {
 // A panel that fills the page. A title that's too long for the border wraps inside it instead.
 pub fn page_panel(title: Str, children: fn()) {
   ui.with_size((columns, _) => {
-    fits = unicode.display_width(title) <= columns - 4  // a corner and a space at each end
+    fits = tui.display_width(title) <= columns - 4  // a corner and a space at each end
     ui.panel(if fits { title } else { "" }, padding: (1, 0), () => {
       if not fits { ui.text(title, style: strong) }
       children()

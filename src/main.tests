@@ -356,3 +356,24 @@ test "no two names that load are drawn alike anywhere, unless both are readable"
     }
   }
 }
+
+// This is office-14's file, cut off in the middle of `memory_gb = 16`.
+const cut_file = "lan = fitted\ntpm = v2\nmemory_gb = 1"
+
+// Runs the program with these models' paths and texts, and returns whether it gave a warning.
+fn warns_of(files: [(Str, Str)]) -> Bool {
+  Env.arguments = ["menus.txt"]
+  for (path, text) in files {
+    Fs.files[path] = copy text.bytes
+    Env.arguments.push(path)
+  }
+
+  Stdin.after(1s, "q")
+  expect main() == 0
+  Stdout.out.contains("Warning:")
+}
+
+test "a file that's cut off inside a value gets a warning" {
+  run_as_written()
+  expect warns_of([("cut.txt", cut_file)])
+}

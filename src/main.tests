@@ -377,3 +377,19 @@ test "a file that's cut off inside a value gets a warning" {
   run_as_written()
   expect warns_of([("cut.txt", cut_file)])
 }
+
+test "wherever a file is cut, it gets a warning just if it loads and ends in a value" {
+  run_as_written()
+
+  // A ^ follows each character of a value.
+  marked = "\u{feff}# a = 1\nlan = f^i^t^t^e^d^\n\n memory_gb=1^2^8^ # was 16\nboot_delay = 0^x^1^E^#é\n".replace(
+    "\n",
+    each("\n", "\r\n", " \t\n"),
+  )
+  kept = marked.first_bytes(each(0..=marked.size))
+  if marked[kept.size..].starts_with("^") { return }
+
+  text = kept.replace("^", "")
+  _ = saved_settings.parse(text, description.parse(samples.menus)) catch _ { return }
+  expect warns_of([("cut.txt", text)]) == kept.ends_with("^")
+}

@@ -50,6 +50,7 @@ None.
 - A row that's too long for the screen is cut, except the selected one, which wraps. One that's then taller than its list is still cut.
 - One mistake is reported. A bad line comes before a bad condition above it, since that line may declare what the condition names.
 - Saved settings are refused if they name a setting that isn't described, give one twice, or give a value that it doesn't allow.
+- A value that's cut down to one that its setting doesn't allow is refused like any other. A path that's given twice counts once in the warning about cut files.
 - If one end of a range is out of range and the other isn't a number, the message is about the one that's out of range. Hexadecimal takes no sign, so `-0x1` isn't a number.
 - A byte that isn't UTF-8 is refused, even in a comment. Lines end with LF or CR LF. A CR in the middle of a line is refused, even in a comment.
 - A model whose name would be another's path, as with `a.txt.bak` beside `a.txt`, is named by its whole path, unless it's shortened as one of several files with the same name.

@@ -84,6 +84,8 @@ A model's file has a line for each saved value. One that's left out is missing, 
     oem = unlocked
     retries = 3
 
+If a file's very last character is part of a value, it may have been cut short, as from `16` to `1`. It still loads, but the first screen warns of it until the next key, with its path and line, and counts any other such files. A cut between lines can't be noticed: the values after it are just missing.
+
 A model is named after its file, without the extension, and has that name on every page. A message about a file gives its whole path.
 - Files that would get the same name are named by their paths as they were typed, without the leading folders that all of those paths share. So `exports/v1/travel.txt`, `exports/v2/travel.txt` and `exports/v2/office.txt` are `v1/travel.txt`, `v2/travel.txt` and `office`.
 - The file's name goes too, if every model has exactly that file name and each still has a folder left. So `exports/office-14/settings.txt` and `exports/travel-13/settings.txt` are `office-14` and `travel-13`.

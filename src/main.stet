@@ -103,7 +103,15 @@ fn model_names(paths: [Text]) -> List<Text> {
   names
 }
 
-fn load(options: Options) -> Fleet {
+// Takes the path and the last line of each file that ends in a value.
+fn cut_warning(files: [(Text, Int)]) -> Text? {
+  (path, line) = try files.first()
+  warning = "Warning: {path} may have been cut short, since line {line} has no line ending."
+  if files.size == 1 { return warning }
+  "{warning} So may {(files.size - 1).with_noun("other", "others")}."
+}
+
+fn load(options: Options) -> State {
   paths = options.models.map(file => copy file.text())
   names = model_names(paths)
   if name_clash.find(paths, names) is some((a, b)) {
@@ -112,17 +120,24 @@ fn load(options: Options) -> Fleet {
   }
 
   setup = read_file(options.menus, text => description.parse(text))
-  var saved = List<(Text, Values)>()
+  var saved = List<(Text, Values)>(), unfinished = List<(Text, Int)>()
   for at, file in options.models {
-    saved.push((names[at], read_file(file, text => saved_settings.parse(text, setup))))
+    (values, last_line) = read_file(file, text => {
+      (saved_settings.parse(text, setup), saved_settings.unfinished_line(text))
+    })
+
+    saved.push((names[at], values))
+    if last_line is some(line) { unfinished.push_unique((paths[at], line)) }
   }
 
-  Fleet.new(setup, saved)
+  fleet = Fleet.new(setup, saved)
+  var app = App.new(fleet)
+  app.notice = cut_warning(unfinished)
+  State { app, fleet }
 }
 
 // Takes over the terminal, runs the view until it ends, and then puts the terminal back.
-fn browse(take fleet: Fleet) -> ui.Ending {
-  var state = State { app: App.new(fleet), fleet }
+fn browse(take state: State) -> ui.Ending {
   (ending, received) = terminal.full_screen(time_to_stop, screen => with ScreenIo = screen.io() {
     ui.run(edit state, view.options(), (edit draft, edit provider) => with ui.View = edit provider {
       view.show(edit draft.app, edit draft.fleet)
@@ -136,11 +151,11 @@ fn browse(take fleet: Fleet) -> ui.Ending {
 
 fn main() -> u8 {
   options = cli.read<Options>("setup-options") catch e { return cli.report(e) }
-  fleet = load(options) catch e {
+  state = load(options) catch e {
     return io.report(e.exit_code, "setup-options: {system.unquoted_line(e.message)}")
   }
 
-  ending = browse(fleet) catch e {
+  ending = browse(state) catch e {
     return io.report(1, "setup-options: can't use the terminal: {e}")
   }
 

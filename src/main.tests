@@ -78,7 +78,7 @@ test "it says so if there's no terminal" {
 test "a model is named after its file, or its path if two are alike" {
   run_as_written()
   Env.arguments = ["menus.txt", "new/office.txt", "travel.txt", "old/office.txt"]
-  fleet = load(cli.read<Options>("setup-options"))
+  fleet = load(cli.read<Options>("setup-options")).fleet
   expect fleet.models.map(model => copy model.name)
     == ["new/office.txt", "travel", "old/office.txt"]
 }
@@ -88,7 +88,7 @@ test "a backup isn't given the name of the file that it's a backup of" {
   Fs.files["old/travel.txt"] = copy samples.prototype.bytes
   Fs.files["travel.txt.bak"] = copy samples.office.bytes
   Env.arguments = ["menus.txt", "travel.txt", "old/travel.txt", "travel.txt.bak"]
-  fleet = load(cli.read<Options>("setup-options"))
+  fleet = load(cli.read<Options>("setup-options")).fleet
   expect fleet.models.map(model => copy model.name)
     == ["travel.txt", "old/travel.txt", "travel.txt.bak"]
 }
@@ -159,7 +159,7 @@ fn give_exports(travel: Str) {
 test "models that are kept one to a folder are compared side by side" {
   run_as_written()
   give_exports(samples.travel)
-  var shown = screen.start(load(cli.read<Options>("setup-options")), (80, 24))
+  var shown = screen.start(load(cli.read<Options>("setup-options")).fleet, (80, 24))
   shown.press("/usb\rc")
   expect shown.shows("office-14 travel-13 prototype USB Boot Startup shown hidden may be hidden")
 }
@@ -177,7 +177,7 @@ test "a mistake is reported with the whole path, however short the model's name"
 fn loaded_names(paths: [Text]) -> List<Text> {
   for path in paths { Fs.files[path] = [] }
   Env.arguments = ["menus.txt"] + paths
-  load(cli.read<Options>("setup-options")).models.map(model => copy model.name)
+  load(cli.read<Options>("setup-options")).fleet.models.map(model => copy model.name)
 }
 
 test "files with the same name lose the whole folders that they share" {
@@ -376,6 +376,43 @@ fn warns_of(files: [(Str, Str)]) -> Bool {
 test "a file that's cut off inside a value gets a warning" {
   run_as_written()
   expect warns_of([("cut.txt", cut_file)])
+}
+
+test "the warning names the first such file and counts the rest, until the next key" {
+  run_as_written()
+  (more, count): (List<Text>, Str) = each(
+    ([], ""),
+    (["cut.txt"], ""),
+    (["b"], "So may 1 other. "),
+    (["b", "c"], "So may 2 others. "),
+  )
+  for path in ["cut.txt", "b", "c"] { Fs.files[path] = copy cut_file.bytes }
+  Env.arguments = ["menus.txt", "travel.txt", "cut.txt"] + more
+  state = load(cli.read<Options>("setup-options"))
+  var shown = screen.start(state.fleet)
+  shown.app = state.app
+  shown.press("")
+  expect shown.shows(
+    "Warning: cut.txt may have been cut short, since line 3 has no line ending. {count}s steps"
+  )
+
+  shown.press(screen.down)
+  expect shown.highlighted() == ["Startup >"] and not shown.shows("Warning")
+
+  shown.press("/memory_gb\r")
+  expect shown.shows("By model: travel 8, cut 1")
+}
+
+test "the examples get no warning, and nor does an export" {
+  run_as_written()
+  fleet = samples.laptops()
+  exported = saved_settings.text_of(fleet.models[0].values, fleet.setup)
+  expect not warns_of([
+    ("a", samples.office),
+    ("b", samples.travel),
+    ("c", samples.prototype),
+    ("d", exported),
+  ])
 }
 
 test "wherever a file is cut, it gets a warning just if it loads and ends in a value" {

@@ -76,6 +76,22 @@ test "a mistake is reported with its line" {
   expect mistake_in("menu \"A\"\n  option x \"X\": 0..1\n{text}") == "3: {message}"
 }
 
+fn title_of(quoted: Str) -> Text { parse("menu {quoted}").entries[0].title }
+
+test title_of {
+  `"EFI\\"`          => `EFI\`
+  `"a\\\"b"`         => `a\"b`
+  `"a\\\\"`          => `a\\`
+  `"\\server\share"` => `\\server\share`
+  `"14\" panel"`     => `14" panel`
+}
+
+test "a help text can end in a backslash, but a lone one still escapes the quote" {
+  expect parse("menu \"M\"\n" + ` help "Looks in \EFI\BOOT\\"`).entries[0].help
+    == `Looks in \EFI\BOOT\`
+  expect mistake_in("menu \"M\"\n" + `menu "EFI\"`) == "2: the closing quote is missing"
+}
+
 fn out_of_range(number: Str) -> Text {
   "`{number}` is out of range: numbers go from -9223372036854775808 to 9223372036854775807"
 }

@@ -92,6 +92,25 @@ test "a help text can end in a backslash, but a lone one still escapes the quote
   expect mistake_in("menu \"M\"\n" + `menu "EFI\"`) == "2: the closing quote is missing"
 }
 
+// Doubles each backslash that has only others between it and a quote, and escapes each quote.
+fn in_quotes(text: Str) -> Text {
+  var written = `"`, is_before_quote = true
+  for char in text.char_list().reversed() {
+    is_before_quote = char == '"' or (char == '\\' and is_before_quote)
+    written.insert(0, if is_before_quote { "\\{char}" } else { "{char}" })
+  }
+
+  `"` + written
+}
+
+test "any backslashes and quotes can be written in quotes, and are read back as they were" {
+  var text = ""
+  for _ in 0..each(1..=5) { text.add(each(`\`, `"`, "#")) }
+  quoted = in_quotes(text)
+  entry = parse("option o {quoted}: a, b\n  help {quoted} # \"note\"").entries[0]
+  expect entry.title == text and entry.help == text
+}
+
 fn out_of_range(number: Str) -> Text {
   "`{number}` is out of range: numbers go from -9223372036854775808 to 9223372036854775807"
 }

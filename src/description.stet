@@ -172,15 +172,23 @@ fn read_domain(edit input: Scanner) -> Domain {
   }
 }
 
-// Reads text in double quotes, in which \" stands for a quote. It's kept in NFC, as a search's
-// query is, so that it doesn't matter how an accent was encoded.
+// Reads text in double quotes. It's kept in NFC, as a search's query is, so that it doesn't matter
+// how an accent was encoded.
 fn read_quoted(edit input: Scanner) -> Text {
   if not input.eat_token(`"`) { fail input.error("expected text in double quotes") }
 
   var text = Text()
   while not input.eat(`"`) {
-    char = input.next() else fail input.error("the closing quote is missing")
-    text.push_char(if char == '\\' and input.eat(`"`) { '"' } else { char })
+    backslashes = input.eat_while("\\")
+    if backslashes.is_empty() {
+      text.push_char(input.next() else fail input.error("the closing quote is missing"))
+    } else if input.rest.starts_with(`"`) {
+      // Before a quote, each pair is one backslash, and one that's left over escapes the quote.
+      text.add(backslashes[..backslashes.size / 2])
+      if backslashes.size % 2 == 1 and input.eat(`"`) { text.push('"') }
+    } else {
+      text.add(backslashes)
+    }
   }
 
   if text.is_blank() { fail input.error("there's nothing between the quotes") }

@@ -75,7 +75,8 @@ Files are UTF-8. A description nests by indenting with spaces. `#` starts a comm
 
 - `hide if`, `gray if` and `help` go directly under their menu, option or action. An entry may have several conditions, and any one of them is enough.
 - A condition joins comparisons with `not`, `and`, `or` and parentheses, and may be just `true` or `false`. Choices are compared by `==` and `!=`. Numbers also take `<`, `<=`, `>` and `>=`, and may be compared with another numeric setting.
-- Names and choices are made of ASCII letters, digits, `_` and `-`, and a name starts with a letter. In quotes, `\"` is a quote.
+- Names and choices are made of ASCII letters, digits, `_` and `-`, and a name starts with a letter.
+- In quotes, backslashes stay as they're written, except directly before a quote. There each pair is one backslash. If one is left over, the quote is part of the text, and otherwise it closes the text. So `"14\" panel"` is `14" panel`, and `"\EFI\BOOT\\"` is `\EFI\BOOT\`.
 - Numbers are decimal, or hexadecimal after `0x`, and go from -9223372036854775808 to 9223372036854775807. A range or a comparison with a number outside those limits is refused. A choice may still be spelled like one.
 
 A model's file has a line for each saved value. One that's left out is missing, and is shown as `?`.
@@ -160,7 +161,11 @@ The proofs mostly start after the files are read, and stop before anything is dr
 - On generated bytes: that a bad line in either kind of file is reported with its number.
 - On generated numbers of up to 128 bits: that one in a range or a comparison is read exactly, or refused with its line as out of range.
 - On every two moves from three pages: that a new page or model doesn't inherit the last one's scrolling.
+- On each kind of page, with no text to edit: that Alt does nothing with any ASCII key but Esc, or any key that moves. On generated keys: that none typed into a question or the search runs as a command.
+- On names with up to two unreadable characters, of each kind: that two which are drawn alike in the top line, a sentence, a title or a column's heading are refused.
+- On a file that's cut at every place: that there's a warning just if it loads and ends in a value.
+- On every text of up to five backslashes, quotes and `#`: that it can be written in quotes and read back.
 - By examples: the wording of the mistakes in files, the other keys and the exit codes. Random keys at random sizes cause no panic.
-- Size: the built program is run on 20,000 options and 30 models. There, each trial, export and search for steps has to answer within two seconds, as do two searches among 20,000 options that give up.
+- Size: the built program is run on 20,000 options and 30 models. There, each trial, export and search for steps has to answer within two seconds, as do two searches among 20,000 options that give up, and one that lists 20,000 missing values.
 
 It's checked at run time that each entry comes after its menu, and that there's a model. So are indexes and arithmetic, and it isn't proved that none of those checks can fail.

@@ -1,7 +1,7 @@
 # Notes
 
 ## Open questions
-None.
+- **What should `s` say of an entry that may be hidden, and is grayed out for good?** No values would let a tester enable it, but its steps only have to reveal it, and the missing value may do that. So it gets "No steps are sure to work", with that value listed. Once the value is known, it gets "No steps would work".
 
 ## Rules that must always hold
 1. An option is hidden just when one of its own hiding conditions holds, or one of a menu around it. The explanation names that menu.
@@ -31,7 +31,6 @@ None.
 - A step sets an option that's shown at that moment, and never makes a value missing. The steps are as few as can be, and the same each time.
 - A number in a step goes to the nearest value from which the rest of the list can still be made to work, so earlier steps move least. It's the lower on a tie, or the lowest if the value is missing.
 - A search for steps gives up within two seconds, after a fixed amount of work and not by the clock. Options with no bearing on the entry don't make it give up, and nor does the width of a range that's compared only with fixed numbers. Thousands of fixed numbers that are compared with one range can.
-- An entry that may be hidden never gets "No steps would work", even if it's sure to be grayed out, since its steps only have to reveal it.
 - Trials add up, belong to one model and last until the program ends. Every page answers as if that model's file held the tried values.
 - A model is marked as tried just while its values differ from its file. Trials that cancel out leave no mark, but `u` still undoes each of them.
 - If the models' names don't fit at the top, the other tried models are counted on a line below the present one, and named as far as there's room.

@@ -305,6 +305,17 @@ test "two models that unreadable characters would give one name are refused" {
   expect Log.lines is [line] and line.starts_with("setup-options: models 2 and 3 need renaming")
 }
 
+test "names that clash are reported before a mistake in the description" {
+  run_as_written()
+  Fs.files["menus.txt"] = copy `menu "a\\"b"`.bytes
+  (paths, code, message): (List<Text>, u8, Str) = each(
+    (["a.txt"], 1, "menus.txt:1: didn't expect `b\"`"),
+    (["a\x01.txt", "a\x02.txt"], 2, "models 1 and 2 need renaming"),
+  )
+  expect exit_code_with(paths) == code
+  expect Log.lines is [line] and line.starts_with("setup-options: {message}")
+}
+
 test "an unreadable name loads if it's like no other" {
   run_as_written()
   (first, second): (Text, Text) = each(
@@ -401,6 +412,29 @@ test "the warning names the first such file and counts the rest, until the next 
 
   shown.press("/memory_gb\r")
   expect shown.shows("By model: travel 8, cut 1")
+}
+
+test "an Alt key leaves the warning, and Tab clears it as it switches model" {
+  run_as_written()
+  Fs.files["office-14.txt"] = copy samples.office.bytes
+  Fs.files["cut.txt"] = copy "tpm = v2\nlan = fitted".bytes
+  Env.arguments = ["menus.txt", "office-14.txt", "cut.txt"]
+  state = load(cli.read<Options>("setup-options"))
+  var shown = screen.start(state.fleet)
+  shown.app = state.app
+  shown.press(each("", "\x1bq"))
+  expect shown.shows("Warning: cut.txt may have been cut short, since line 2 has no line ending.")
+
+  shown.press("\t")
+  expect shown.shows("office-14 [cut]") and not shown.shows("Warning")
+}
+
+test "a value that's cut down to one that isn't allowed is refused" {
+  run_as_written()
+  Fs.files["cut.txt"] = copy "tpm = v2\nlan = fit".bytes
+  Env.arguments = ["menus.txt", "new/office.txt", "cut.txt"]
+  expect main() == 1
+  expect Log.lines == ["setup-options: cut.txt:2: `lan` has to be one of absent, fitted"]
 }
 
 test "the examples get no warning, and nor does an export" {

@@ -46,6 +46,16 @@ test "Enter explains a step's option, or an entry that would change" {
   expect after("{boot_mode}{down.repeat(3)}\r").shows("Security > Restore Factory Keys It is shown")
 }
 
+test "c, m and v are about the entry that the steps are for, whichever step is selected" {
+  second_step = "{boot_mode}{down}"
+  expect after(second_step).highlighted() == ["2. Security > Secure Boot from on to off"]
+  expect after("{second_step}c").shows("Compare Startup > Boot Mode")
+  expect after("{second_step}v").shows("Boot Mode (boot_mode)")
+
+  menu = after("{second_step}m")
+  expect menu.shows("Startup") and menu.highlighted() == ["Boot Mode [uefi] grayed out"]
+}
+
 test "Esc comes back to the row that was opened, even if another has the same entry" {
   row = each(0..4)
   expect after("{boot_mode}{down.repeat(row)}\r{escape}").app.selected == row
@@ -112,6 +122,47 @@ test "a missing value that's in the way is listed, and Enter opens it" {
 test "a missing value doesn't put sure steps or a known block in doubt" {
   expect after("\t\t/{each("pxe boot", "debug port", "video")}\rs").shows("No steps would work")
   expect after("\t\t/usb\rs").rows().first() == "1. Startup > Fast Boot from ? to off"
+}
+
+test "an entry that may be hidden gets the cautious answer, even if it's grayed out for good" {
+  menus = """
+    fact lid "Lid": open, shut
+    action "Flash"
+      hide if lid == shut
+      gray if true
+    """
+  var shown = screen.start(samples.fleet_of(menus, [("x", "")]))
+  shown.press("s")
+  expect shown.shows("No steps are sure to work") and shown.missing_rows() == ["Missing Lid (lid)"]
+
+  (value, goal) = each(("open", "enable"), ("shut", "reveal"))
+  shown.press("\rt{value}\r{escape}")
+  expect shown.shows(
+    "No steps would work: nothing that a tester can do in the menus is sure to {goal} it"
+  )
+}
+
+test "the missing values that are listed follow the trials, and so does the selection" {
+  menus = """
+    fact lid "Lid": open, shut
+    fact dock "Dock": absent, fitted
+    action "Flash"
+      hide if dock == absent or lid == shut
+    """
+  (lid, dock) = ("Missing Lid (lid)", "Missing Dock (dock)")
+  var shown = screen.start(samples.fleet_of(menus, [("x", "")]))
+  shown.press("s")
+  expect shown.missing_rows() == [lid, dock]
+
+  shown.press("{down}\r")
+  expect shown.shows("Dock (dock) On x it's missing")
+  shown.press(escape)
+  expect shown.highlighted() == [dock]
+
+  shown.press("\rtfitted\r{escape}")
+  expect shown.missing_rows() == [lid]
+  shown.press("u")
+  expect shown.missing_rows() == [lid, dock] and shown.highlighted() == [lid]
 }
 
 fn steps_to_tune(mode_rule: Str, tune_rule: Str, saved: Str) -> Screen {

@@ -146,6 +146,10 @@ test "an Alt key leaves the search and the question of t open" {
   expect after("{delay}1{escape}").app.question is none
 }
 
+test "Alt-Esc is two presses of Esc" {
+  expect after("\t/usb\rc\x1b{escape}").app.page == :search("usb")
+}
+
 test "Alt keys edit words as a shell does" {
   (typed, text) = each(
     ("usb boot\x1b\x7f", "usb "),

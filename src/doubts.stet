@@ -1,57 +1,40 @@
 // Finds out whether missing values may be why no steps are sure to work.
 import ./budget { Budget }
-import ./condition { Values }
+import ./goal { Goal }
 import ./puzzle { Puzzle, missing_with_bearing }
-import ./setup { Effect, EntryId, SettingId, Setup }
+import ./setup { EntryId, SettingId, Setup }
 import ./shortest
 import ./visibility
 
-// For an entry that no steps are sure to free of these effects, this returns the missing settings
-// that could change that, in the description's order. It's empty only if no values of theirs would.
-pub fn find(
-  setup: Setup,
-  id: EntryId,
-  effects: [Effect],
-  values: Values,
-  edit budget: Budget,
-) -> List<SettingId> {
-  claim every setting in result { not values.has(setting) }
+// For a goal that no steps are sure to reach, this returns the missing settings that could change
+// that, in the description's order. It's empty only if no values of theirs would.
+pub fn find(goal: Goal, edit budget: Budget) -> List<SettingId> {
+  claim every setting in result { not goal.values.has(setting) }
 
-  found = suspects(setup, id, effects, values, edit budget) catch _ { within_reach(setup, id) }
-  found.keys().sorted().filter(setting => not values.has(setting))
+  found = suspects(goal, edit budget) catch _ { within_reach(goal.setup, goal.entry) }
+  found.keys().sorted().filter(setting => not goal.values.has(setting))
 }
 
-fn suspects(
-  setup: Setup,
-  id: EntryId,
-  effects: [Effect],
-  values: Values,
-  edit budget: Budget,
-) -> Set<SettingId> {
-  var found = missing_with_bearing(setup, id, effects, values, edit budget)
+fn suspects(goal: Goal, edit budget: Budget) -> Set<SettingId> {
+  var found = missing_with_bearing(goal, edit budget)
   if found.is_empty() { return found }
 
   // If the entry turned out not to be hidden, its steps would be those that enable it.
-  if visibility.of(setup, id, values) == :maybe_hidden {
-    found.add_all(missing_with_bearing(setup, id, Effect.all, values, edit budget))
+  if visibility.of(goal.setup, goal.entry, goal.values) == :maybe_hidden {
+    found.add_all(missing_with_bearing(goal.to_show(goal.entry), edit budget))
     return found
   }
 
-  has_hope = could_work(setup, id, effects, values, edit budget) catch _ { true }
+  has_hope = could_work(goal, edit budget) catch _ { true }
   if has_hope { found } else { Set() }
 }
 
 // Returns whether there'd be steps if every comparison with a missing value came out well. No real
 // values can do better than that.
-fn could_work(
-  setup: Setup,
-  id: EntryId,
-  effects: [Effect],
-  values: Values,
-  edit budget: Budget,
-) -> Bool {
-  puzzle = Puzzle.new(setup, id, effects, values, :hopeful, edit budget)
-  puzzle.goal.need.is_met(values) or shortest.steps(setup, puzzle, values, edit budget) is not none
+fn could_work(goal: Goal, edit budget: Budget) -> Bool {
+  puzzle = Puzzle.new(goal, :hopeful, edit budget)
+  puzzle.goal.need.is_met(goal.values)
+    or shortest.steps(goal.setup, puzzle, goal.values, edit budget) is not none
 }
 
 // Returns the settings that the entry's conditions and its menus' read, those that their options'

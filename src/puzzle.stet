@@ -1,8 +1,9 @@
 // The part of a model's menus that has a bearing on one entry, and which steps are worth trying.
 import ./budget { Budget }
 import ./condition { Values }
+import ./goal { Goal }
 import ./need { Need, Outlook }
-import ./setup { Effect, EntryId, SettingId, Setup }
+import ./setup { SettingId }
 
 // What it takes for an entry to be revealed or shown, and how much work it is to test that.
 pub data Lock { need: Need, cost: Int }
@@ -11,61 +12,39 @@ pub data Lock { need: Need, cost: Int }
 // setting, unless the outlook is open. `readers` gives the options whose locks read each of them.
 pub data Puzzle { goal: Lock, locks: Map<SettingId, Lock>, readers: Map<SettingId, Set<SettingId>> }
 
-// The goal is that no rule with one of these effects holds on the entry, or might.
-pub fn Puzzle.new(
-  setup: Setup,
-  id: EntryId,
-  effects: [Effect],
-  values: Values,
-  outlook: Outlook,
-  edit budget: Budget,
-) -> Puzzle {
+pub fn Puzzle.new(goal: Goal, outlook: Outlook, edit budget: Budget) -> Puzzle {
   var movable = Set<SettingId>()
-  for setting: SettingId, described in setup.settings {
+  for setting: SettingId, described in goal.setup.settings {
     // No step can improve on a missing value that meets every comparison.
-    if outlook == :hopeful and not values.has(setting) { continue }
+    if outlook == :hopeful and not goal.values.has(setting) { continue }
     if described.source is :option(_) { movable.add(setting) }
   }
 
   // An option that will never be set may settle a condition, and so rule out others in turn.
   loop {
-    goal = lock_on(setup, id, effects, values, movable, outlook, edit budget)
-    puzzle = gather(setup, goal, values, movable, outlook, edit budget)
-    kept = puzzle.unlockable(values, outlook, edit budget)
+    puzzle = gather(goal, movable, outlook, edit budget)
+    kept = puzzle.unlockable(goal.values, outlook, edit budget)
     if kept.size == movable.size { return puzzle }
     movable = kept
   }
 }
 
-// Returns the missing settings that could make a difference to the steps for that goal.
-pub fn missing_with_bearing(
-  setup: Setup,
-  id: EntryId,
-  effects: [Effect],
-  values: Values,
-  edit budget: Budget,
-) -> Set<SettingId> {
-  puzzle = Puzzle.new(setup, id, effects, values, :open, edit budget)
+// Returns the missing settings that could make a difference to the steps for a goal.
+pub fn missing_with_bearing(goal: Goal, edit budget: Budget) -> Set<SettingId> {
+  puzzle = Puzzle.new(goal, :open, edit budget)
   answers = ([puzzle.goal] + puzzle.locks.values()).flat_map(lock => lock.need.answers())
   read = answers.flat_map(((comparison, _)) => comparison.settings())
-  Set.of(read.filter(setting => not values.has(setting)))
+  Set.of(read.filter(setting => not goal.values.has(setting)))
 }
 
-fn lock_on(
-  setup: Setup,
-  id: EntryId,
-  effects: [Effect],
-  values: Values,
-  movable: Set<SettingId>,
-  outlook: Outlook,
-  edit budget: Budget,
-) -> Lock {
+fn lock_on(goal: Goal, movable: Set<SettingId>, outlook: Outlook, edit budget: Budget) -> Lock {
   var parts = List<Need>()
-  for owner in setup.trail(id) {
-    budget.spend(1 + setup.entries[owner].rules.sum(rule => rule.text.size))
-    for rule in setup.entries[owner].rules {
-      if effects.has(rule.effect) {
-        parts.push(need.of(rule.condition, :no, values, movable, outlook))
+  for owner in goal.setup.trail(goal.entry) {
+    rules = goal.setup.entries[owner].rules
+    budget.spend(1 + rules.sum(rule => rule.text.size))
+    for rule in rules {
+      if goal.effects.has(rule.effect) {
+        parts.push(need.of(rule.condition, :no, goal.values, movable, outlook))
       }
     }
   }
@@ -83,21 +62,19 @@ fn cost_of(part: Need, depth: Int) -> Int {
 }
 
 // Finds the options that could help the goal, then those that could help to show them, and so on.
-fn gather(
-  setup: Setup,
-  take goal: Lock,
-  values: Values,
-  movable: Set<SettingId>,
-  outlook: Outlook,
-  edit budget: Budget,
-) -> Puzzle {
-  var options = Set.of(helpers(goal.need, values, movable))
-  var puzzle = Puzzle { goal, locks: Map(), readers: Map() }
+fn gather(goal: Goal, movable: Set<SettingId>, outlook: Outlook, edit budget: Budget) -> Puzzle {
+  var puzzle = Puzzle {
+    goal: lock_on(goal, movable, outlook, edit budget),
+    locks: Map(),
+    readers: Map(),
+  }
+
+  var options = Set.of(helpers(puzzle.goal.need, goal.values, movable))
   while puzzle.locks.size < options.size {
     option = copy options.key_at(puzzle.locks.size)
-    :option(entry) = setup.settings[option].source else panic("only an option is movable")
-    lock = lock_on(setup, entry, Effect.all, values, movable, outlook, edit budget)
-    options.extend(helpers(lock.need, values, movable))
+    :option(entry) = goal.setup.settings[option].source else panic("only an option is movable")
+    lock = lock_on(goal.to_show(entry), movable, outlook, edit budget)
+    options.extend(helpers(lock.need, goal.values, movable))
     for (comparison, _) in lock.need.answers() {
       for read in comparison.settings() { puzzle.readers.get_or_insert(read, Set()).add(option) }
     }

@@ -17,7 +17,8 @@ fn options_for(rules: [(Str, Str)]) -> (Text, Text) {
   fleet = switches(rules)
   values = fleet.models[0].values
   var budget = Budget { left: 10_000 }
-  puzzle = Puzzle.new(fleet.setup, EntryId(0), [:hide], values, :sure, edit budget)
+  goal = Goal { setup: fleet.setup, values, entry: setup.EntryId(0), effects: [:hide] }
+  puzzle = Puzzle.new(goal, :sure, edit budget)
   (names(fleet, puzzle.locks.keys()), names(fleet, puzzle.next_options(values, edit budget)))
 }
 

@@ -1,3 +1,4 @@
+import ./goal { Goal }
 import ./samples
 import ./setup { EntryId }
 
@@ -13,7 +14,8 @@ fn tried(condition: Str, saved: Str, reach: Int = 1) -> (List<Int>, Bool) {
   fleet = samples.fleet_of(menus, [("x", saved)])
   (n, values, domain) = (SettingId(0), fleet.models[0].values, fleet.setup.settings[0].domain)
   var budget = Budget { left: 10_000 }
-  puzzle = Puzzle.new(fleet.setup, EntryId(2), [:hide], values, :sure, edit budget)
+  goal = Goal { setup: fleet.setup, values, entry: EntryId(2), effects: [:hide] }
+  puzzle = Puzzle.new(goal, :sure, edit budget)
   scales = Scales.new(fleet.setup, puzzle, values, reach, edit budget)
   candidates = scales.candidates(n, domain, values.get(n), edit budget)
   (candidates.map(candidate => candidate.value), scales.leaves_out_values(n, domain, candidates))

@@ -7,6 +7,7 @@ import ./changes { Change, value_after }
 import ./condition { Values }
 import ./doubts
 import ./fixes
+import ./goal { Goal }
 import ./puzzle { Puzzle }
 import ./setup { Effect, EntryId, SettingId, Setup }
 import ./shortest
@@ -75,11 +76,12 @@ pub fn find(setup: Setup, id: EntryId, values: Values, limit: Int = work_limit) 
   if before == :shown { return :already_shown }
 
   effects: List<Effect> = if before is :hidden | :maybe_hidden { [:hide] } else { [:hide, :gray] }
+  goal = Goal { setup, values, entry: id, effects }
   var budget = Budget { left: limit }
-  puzzle = Puzzle.new(setup, id, effects, values, :sure, edit budget) catch _ { return :gave_up }
+  puzzle = Puzzle.new(goal, :sure, edit budget) catch _ { return :gave_up }
   found = shortest.steps(setup, puzzle, values, edit budget) catch _ { return :gave_up }
   steps = found else {
-    missing = doubts.find(setup, id, effects, values, edit budget)
+    missing = doubts.find(goal, edit budget)
     return if missing.is_empty() { :impossible } else { :unsure(missing) }
   }
 

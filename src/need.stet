@@ -1,16 +1,11 @@
 // What has to be so for a condition to be surely false, when only some settings can be changed.
 // Unlike a condition, a need has no `not` and is never unknown, so a part that's met never hurts.
 import ./condition { Comparison, Condition, Operand, Truth, Values, meaning }
+import ./outlook { Outlook }
 import ./setup { SettingId }
 
 // With no parts, `all_of` is always met and `any_of` never is.
 pub type Need = answer(Comparison, Truth) | all_of(List<Need>) | any_of(List<Need>)
-
-// How to take a comparison with a value that's missing for good.
-pub type Outlook =
-  | sure     // It's never met.
-  | hopeful  // It's always met.
-  | open     // It's left in the need, to show that the value has a bearing.
 
 pub spec fn meets(values: Values, need: Need) -> Bool {
   match need {
@@ -77,12 +72,7 @@ fn of_comparison(
   outlook: Outlook,
 ) -> Need {
   sides = (pinned(comparison.left, values, movable), pinned(comparison.right, values, movable))
-  (some(left), some(right)) = sides else return match outlook {
-    :sure => :any_of([])
-    :hopeful => :all_of([])
-    :open => :answer(comparison, wanted)
-  }
-
+  (some(left), some(right)) = sides else return outlook.need_of_unknown(comparison, wanted)
   if left is :setting(_) or right is :setting(_) {
     return :answer(Comparison { ..comparison, left, right }, wanted)
   }

@@ -2,7 +2,8 @@
 import ./budget { Budget }
 import ./condition { Values }
 import ./goal { Goal }
-import ./need { Need, Outlook }
+import ./need { Need }
+import ./outlook { Outlook }
 import ./setup { SettingId }
 
 // What it takes for an entry to be revealed or shown, and how much work it is to test that.
@@ -15,9 +16,8 @@ pub data Puzzle { goal: Lock, locks: Map<SettingId, Lock>, readers: Map<SettingI
 pub fn Puzzle.new(goal: Goal, outlook: Outlook, edit budget: Budget) -> Puzzle {
   var movable = Set<SettingId>()
   for setting: SettingId, described in goal.setup.settings {
-    // No step can improve on a missing value that meets every comparison.
-    if outlook == :hopeful and not goal.values.has(setting) { continue }
-    if described.source is :option(_) { movable.add(setting) }
+    if described.source is not :option(_) { continue }
+    if outlook.sets_missing_options() or goal.values.has(setting) { movable.add(setting) }
   }
 
   // An option that will never be set may settle a condition, and so rule out others in turn.
@@ -124,7 +124,7 @@ fn could_be_met(part: Need, values: Values, movable: Set<SettingId>, outlook: Ou
   match part {
     :answer(comparison, _) => part.is_met(values)
       or comparison.settings().any(id => movable.has(id))
-      or (outlook == :open and comparison.truth(values) == :unknown)
+      or (outlook.might_meet_unknown() and comparison.truth(values) == :unknown)
     :all_of(parts) => parts.all(inner => could_be_met(inner, values, movable, outlook))
     :any_of(parts) => parts.any(inner => could_be_met(inner, values, movable, outlook))
   }

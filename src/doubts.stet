@@ -1,9 +1,10 @@
 // Finds out whether missing values may be why no steps are sure to work.
 import ./budget { Budget }
 import ./goal { Goal }
-import ./puzzle { Puzzle, missing_with_bearing }
+import ./puzzle { Puzzle }
 import ./setup { EntryId, SettingId, Setup }
 import ./shortest
+import ./survey
 import ./visibility
 
 // For a goal that no steps are sure to reach, this returns the missing settings that could change
@@ -27,6 +28,14 @@ fn suspects(goal: Goal, edit budget: Budget) -> Set<SettingId> {
 
   has_hope = could_work(goal, edit budget) catch _ { true }
   if has_hope { found } else { Set() }
+}
+
+// Returns the missing settings that could make a difference to the steps for a goal.
+fn missing_with_bearing(goal: Goal, edit budget: Budget) -> Set<SettingId> {
+  open = survey.of(goal, :open, edit budget)
+  answers = ([open.goal] + open.locks.values()).flat_map(lock => lock.need.answers())
+  read = answers.flat_map(((comparison, _)) => comparison.settings())
+  Set.of(read.filter(setting => not goal.values.has(setting)))
 }
 
 // Returns whether there'd be steps if every comparison with a missing value came out well. No real

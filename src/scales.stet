@@ -2,8 +2,9 @@
 import ./budget { Budget }
 import ./condition { Comparison, Values }
 import ./need { Need }
-import ./puzzle { Lock, Puzzle }
+import ./puzzle { Puzzle }
 import ./setup { Domain, SettingId, Setup }
+import ./survey { Lock }
 
 // Nothing in the puzzle tells apart two values of one class.
 pub data Candidate { value: Int, class: Int }

@@ -1,5 +1,5 @@
 // Finds out whether missing values may be why no steps are sure to work.
-import ./budget { Budget }
+import ./budget { Budget, TooLarge }
 import ./goal { Goal }
 import ./puzzle { Puzzle }
 import ./setup { EntryId, SettingId, Setup }
@@ -12,22 +12,35 @@ import ./visibility
 pub fn find(goal: Goal, edit budget: Budget) -> List<SettingId> {
   claim every setting in result { not goal.values.has(setting) }
 
-  found = suspects(goal, edit budget) catch _ { within_reach(goal.setup, goal.entry) }
-  found.keys().sorted().filter(setting => not goal.values.has(setting))
+  // Each stage only rules settings out. So if the budget runs out, it's safe to list what the last
+  // stage left, or all that are within reach if none has finished.
+  var left: Set<SettingId>? = none
+  {
+    found = suspects(goal, edit budget)
+    if found.is_empty() { return [] }
+
+    left = found
+    if not has_hope(goal, edit budget) { return [] }
+  } catch TooLarge(_) {}
+
+  listed = left else within_reach(goal.setup, goal.entry)
+  listed.keys().sorted().filter(setting => not goal.values.has(setting))
 }
 
+// Returns the missing settings that could change the answer, if any can.
 fn suspects(goal: Goal, edit budget: Budget) -> Set<SettingId> {
   var found = missing_with_bearing(goal, edit budget)
-  if found.is_empty() { return found }
 
   // If the entry turned out not to be hidden, its steps would be those that enable it.
-  if visibility.of(goal.setup, goal.entry, goal.values) == :maybe_hidden {
+  if not found.is_empty() and may_be_hidden(goal) {
     found.add_all(missing_with_bearing(goal.to_show(goal.entry), edit budget))
-    return found
   }
 
-  has_hope = could_work(goal, edit budget) catch _ { true }
-  if has_hope { found } else { Set() }
+  found
+}
+
+fn may_be_hidden(goal: Goal) -> Bool {
+  visibility.of(goal.setup, goal.entry, goal.values) == :maybe_hidden
 }
 
 // Returns the missing settings that could make a difference to the steps for a goal.
@@ -40,7 +53,10 @@ fn missing_with_bearing(goal: Goal, edit budget: Budget) -> Set<SettingId> {
 
 // Returns whether there'd be steps if every comparison with a missing value came out well. No real
 // values can do better than that.
-fn could_work(goal: Goal, edit budget: Budget) -> Bool {
+fn has_hope(goal: Goal, edit budget: Budget) -> Bool {
+  // Such an entry only has to be revealed, which the missing values may do by themselves.
+  if may_be_hidden(goal) { return true }
+
   puzzle = Puzzle.new(goal, :hopeful, edit budget)
   puzzle.goal.need.is_met(goal.values)
     or shortest.steps(goal.setup, puzzle, goal.values, edit budget) is not none

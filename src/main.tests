@@ -3,13 +3,12 @@ import sockets { FakeSignals }
 import system { FakeDisk, FakeEnv, FakeLog, FakeStdin, FakeStdout }
 import unix { FakeTerminal }
 import ./samples
-import ./screen
+import ./screen { Screen }
 
-fn disk_with_examples() -> FakeDisk {
+pub fn disk_with_examples() -> FakeDisk {
   var disk = FakeDisk.new()
   disk.files["menus.txt"] = copy samples.menus.bytes
   disk.files["new/office.txt"] = copy samples.office.bytes
-  disk.files["old/office.txt"] = copy samples.prototype.bytes
   disk.files["travel.txt"] = copy samples.travel.bytes
   disk
 }
@@ -21,6 +20,41 @@ with Env = FakeEnv { vars: Map(), arguments: ["menus.txt", "new/office.txt", "tr
   Stdin = FakeStdin { input: [], stays_open: true },
   Stdout, Console = FakeStdout.new(),
   Terminal = FakeTerminal.new()
+
+// Writes each model's file, given as a path and a text, and names it on the command line.
+pub fn give_models(files: [(Str, Str)]) {
+  Env.arguments = ["menus.txt"]
+  for (path, text) in files {
+    Fs.files[path] = copy text.bytes
+    Env.arguments.push(path)
+  }
+}
+
+pub fn give_empty_models(paths: [Text]) { give_models(paths.map(path => (path[..], ""))) }
+
+pub data Outcome { exit_code: u8, output: Text, errors: List<Text> }
+
+// Runs the program on a terminal of its own, and quits it if it starts.
+pub fn run_and_quit() -> Outcome {
+  with Log = FakeLog.new(),
+      Signals = FakeSignals.new(),
+      Stdin = FakeStdin { input: [], stays_open: true },
+      Stdout, Console = FakeStdout.new(),
+      Terminal = FakeTerminal.new() {
+    Stdin.after(1s, "q")
+    exit_code = main()
+    Outcome { exit_code, output: Stdout.out.utf8_lossy(), errors: Log.lines }
+  }
+}
+
+fn first_state() -> State { load(cli.read<Options>("setup-options")) }
+
+pub fn loaded_fleet() -> Fleet { first_state().fleet }
+
+pub fn first_screen() -> Screen {
+  state = first_state()
+  screen.resume(state.fleet, state.app)
+}
 
 test "q quits, and the terminal is put back" {
   // If the q were lost, the program would rightly keep running.
@@ -77,34 +111,30 @@ test "it says so if there's no terminal" {
 
 test "a model is named after its file, or its path if two are alike" {
   run_as_written()
-  Env.arguments = ["menus.txt", "new/office.txt", "travel.txt", "old/office.txt"]
-  fleet = load(cli.read<Options>("setup-options")).fleet
-  expect fleet.models.map(model => copy model.name)
+  expect loaded_names(["new/office.txt", "travel.txt", "old/office.txt"])
     == ["new/office.txt", "travel", "old/office.txt"]
 }
 
 test "a backup isn't given the name of the file that it's a backup of" {
   run_as_written()
-  Fs.files["old/travel.txt"] = copy samples.prototype.bytes
-  Fs.files["travel.txt.bak"] = copy samples.office.bytes
-  Env.arguments = ["menus.txt", "travel.txt", "old/travel.txt", "travel.txt.bak"]
-  fleet = load(cli.read<Options>("setup-options")).fleet
-  expect fleet.models.map(model => copy model.name)
+  expect loaded_names(["travel.txt", "old/travel.txt", "travel.txt.bak"])
     == ["travel.txt", "old/travel.txt", "travel.txt.bak"]
 }
 
 test "a mistake is reported with its file and line" {
   run_as_written()
   Fs.files["travel.txt"] = copy "lan = fitted\nlogo = maybe".bytes
-  expect main() == 1
-  expect Log.lines == ["setup-options: travel.txt:2: `logo` has to be one of off, on"]
+  outcome = run_and_quit()
+  expect outcome.exit_code == 1
+  expect outcome.errors == ["setup-options: travel.txt:2: `logo` has to be one of off, on"]
 }
 
 test "a byte that isn't UTF-8 is reported with its line" {
   run_as_written()
   Fs.files["menus.txt"] = concat(["menu \"Fan\"\n  action \"Start at 60 ", [0xb0], "C\""])
-  expect main() == 1
-  expect Log.lines == ["setup-options: menus.txt:2: this line isn't UTF-8 text"]
+  outcome = run_and_quit()
+  expect outcome.exit_code == 1
+  expect outcome.errors == ["setup-options: menus.txt:2: this line isn't UTF-8 text"]
 }
 
 test "whatever bytes a file is refused for, it's told which line has them" (
@@ -120,8 +150,7 @@ test "whatever bytes a file is refused for, it's told which line has them" (
   before = lines[..at].map(kept => "{kept}\n").join("")
   Fs.files[name] = concat([before, line, "\n", lines[at..].join("\n")])
 
-  options = cli.read<Options>("setup-options")
-  _ = load(options) catch e {
+  _ = loaded_fleet() catch LoadFailure(e) {
     expect e.message.starts_with("{name}:{at + 1}: ")
     return
   }
@@ -132,7 +161,9 @@ test "whatever bytes a file is refused for, it's told which line has them" (
 test "a file that's missing is reported" {
   run_as_written()
   Env.arguments = ["menus.txt", "nowhere.txt"]
-  expect main() == 1 and Log.lines == ["setup-options: nowhere.txt: no such file or folder"]
+  outcome = run_and_quit()
+  expect outcome.exit_code == 1
+  expect outcome.errors == ["setup-options: nowhere.txt: no such file or folder"]
 }
 
 test "at least one model is needed" {
@@ -144,22 +175,17 @@ test "at least one model is needed" {
 const export_folder = "exports/2027-01/bios-1.21"
 
 fn give_exports(travel: Str) {
-  Env.arguments = ["menus.txt"]
-  for (model, text) in [
-    ("office-14", samples.office),
-    ("travel-13", travel),
-    ("prototype", samples.prototype),
-  ] {
-    path = "{export_folder}/{model}/settings.txt"
-    Fs.files[path] = copy text.bytes
-    Env.arguments.push(path)
-  }
+  give_models([
+    ("{export_folder}/office-14/settings.txt", samples.office),
+    ("{export_folder}/travel-13/settings.txt", travel),
+    ("{export_folder}/prototype/settings.txt", samples.prototype),
+  ])
 }
 
 test "models that are kept one to a folder are compared side by side" {
   run_as_written()
   give_exports(samples.travel)
-  var shown = screen.start(load(cli.read<Options>("setup-options")).fleet, (80, 24))
+  var shown = first_screen()
   shown.press("/usb\rc")
   expect shown.shows("office-14 travel-13 prototype USB Boot Startup shown hidden may be hidden")
 }
@@ -167,17 +193,17 @@ test "models that are kept one to a folder are compared side by side" {
 test "a mistake is reported with the whole path, however short the model's name" {
   run_as_written()
   give_exports("lan = maybe")
-  expect main() == 1
-  expect Log.lines == [
+  outcome = run_and_quit()
+  expect outcome.exit_code == 1
+  expect outcome.errors == [
     "setup-options: {export_folder}/travel-13/settings.txt:1: `lan` has to be one of absent, fitted",
   ]
 }
 
 // Loads a model from each path, and returns their names.
 fn loaded_names(paths: [Text]) -> List<Text> {
-  for path in paths { Fs.files[path] = [] }
-  Env.arguments = ["menus.txt"] + paths
-  load(cli.read<Options>("setup-options")).fleet.models.map(model => copy model.name)
+  give_empty_models(paths)
+  loaded_fleet().models.map(model => copy model.name)
 }
 
 test "files with the same name lose the whole folders that they share" {
@@ -281,14 +307,6 @@ test "any paths get the names that a plain model gives them" (
 
 fn undecodable(stem: [u8]) -> Text { "{system.decode_file_name(stem)}.txt" }
 
-// Runs the program with a model at each path, and quits it if it starts.
-fn exit_code_with(paths: [Text]) -> u8 {
-  for path in paths { Fs.files[path] = [] }
-  Env.arguments = ["menus.txt"] + paths
-  Stdin.after(1s, "q")
-  main()
-}
-
 test "two models that unreadable characters would give one name are refused" {
   run_as_written()
   (first, second): (Text, Text) = each(
@@ -301,8 +319,11 @@ test "two models that unreadable characters would give one name are refused" {
     ("a\n.txt", "a.txt"),
     ("\x01/s.txt", "\x02/s.txt"),
   )
-  expect exit_code_with(["prototype.txt", first, second]) == 2
-  expect Log.lines is [line] and line.starts_with("setup-options: models 2 and 3 need renaming")
+  give_empty_models(["prototype.txt", first, second])
+  outcome = run_and_quit()
+  expect outcome.exit_code == 2
+  expect outcome.errors is [line]
+    and line.starts_with("setup-options: models 2 and 3 need renaming")
 }
 
 test "names that clash are reported before a mistake in the description" {
@@ -312,8 +333,10 @@ test "names that clash are reported before a mistake in the description" {
     (["a.txt"], 1, "menus.txt:1: didn't expect `b\"`"),
     (["a\x01.txt", "a\x02.txt"], 2, "models 1 and 2 need renaming"),
   )
-  expect exit_code_with(paths) == code
-  expect Log.lines is [line] and line.starts_with("setup-options: {message}")
+  give_empty_models(paths)
+  outcome = run_and_quit()
+  expect outcome.exit_code == code
+  expect outcome.errors is [line] and line.starts_with("setup-options: {message}")
 }
 
 test "an unreadable name loads if it's like no other" {
@@ -328,7 +351,8 @@ test "an unreadable name loads if it's like no other" {
     ("\x01/a.txt", "\x02/b.txt"),
     ("a b.txt", "a  b.txt"),
   )
-  expect exit_code_with([first, second]) == 0
+  give_empty_models([first, second])
+  expect run_and_quit().exit_code == 0
 }
 
 // Returns how the screen names a model at its top, in a sentence, in a title and over a column.
@@ -373,15 +397,10 @@ const cut_file = "lan = fitted\ntpm = v2\nmemory_gb = 1"
 
 // Runs the program with these models' paths and texts, and returns whether it gave a warning.
 fn warns_of(files: [(Str, Str)]) -> Bool {
-  Env.arguments = ["menus.txt"]
-  for (path, text) in files {
-    Fs.files[path] = copy text.bytes
-    Env.arguments.push(path)
-  }
-
-  Stdin.after(1s, "q")
-  expect main() == 0
-  Stdout.out.contains("Warning:")
+  give_models(files)
+  outcome = run_and_quit()
+  expect outcome.exit_code == 0
+  outcome.output.contains("Warning:")
 }
 
 test "a file that's cut off inside a value gets a warning" {
@@ -397,12 +416,10 @@ test "the warning names the first such file and counts the rest, until the next 
     (["b"], "So may 1 other. "),
     (["b", "c"], "So may 2 others. "),
   )
-  for path in ["cut.txt", "b", "c"] { Fs.files[path] = copy cut_file.bytes }
-  Env.arguments = ["menus.txt", "travel.txt", "cut.txt"] + more
-  state = load(cli.read<Options>("setup-options"))
-  var shown = screen.start(state.fleet)
-  shown.app = state.app
-  shown.press("")
+  give_models(
+    [("travel.txt", samples.travel), ("cut.txt", cut_file)] + more.map(path => (path[..], cut_file))
+  )
+  var shown = first_screen()
   expect shown.shows(
     "Warning: cut.txt may have been cut short, since line 3 has no line ending. {count}s steps"
   )
@@ -416,12 +433,8 @@ test "the warning names the first such file and counts the rest, until the next 
 
 test "an Alt key leaves the warning, and Tab clears it as it switches model" {
   run_as_written()
-  Fs.files["office-14.txt"] = copy samples.office.bytes
-  Fs.files["cut.txt"] = copy "tpm = v2\nlan = fitted".bytes
-  Env.arguments = ["menus.txt", "office-14.txt", "cut.txt"]
-  state = load(cli.read<Options>("setup-options"))
-  var shown = screen.start(state.fleet)
-  shown.app = state.app
+  give_models([("office-14.txt", samples.office), ("cut.txt", "tpm = v2\nlan = fitted")])
+  var shown = first_screen()
   shown.press(each("", "\x1bq"))
   expect shown.shows("Warning: cut.txt may have been cut short, since line 2 has no line ending.")
 
@@ -431,10 +444,10 @@ test "an Alt key leaves the warning, and Tab clears it as it switches model" {
 
 test "a value that's cut down to one that isn't allowed is refused" {
   run_as_written()
-  Fs.files["cut.txt"] = copy "tpm = v2\nlan = fit".bytes
-  Env.arguments = ["menus.txt", "new/office.txt", "cut.txt"]
-  expect main() == 1
-  expect Log.lines == ["setup-options: cut.txt:2: `lan` has to be one of absent, fitted"]
+  give_models([("office-14.txt", samples.office), ("cut.txt", "tpm = v2\nlan = fit")])
+  outcome = run_and_quit()
+  expect outcome.exit_code == 1
+  expect outcome.errors == ["setup-options: cut.txt:2: `lan` has to be one of absent, fitted"]
 }
 
 test "the examples get no warning, and nor does an export" {

@@ -17,13 +17,12 @@ pub const escape = "\x1b{pause}"
 pub data Screen { fleet: Fleet, app: App, session: ui.Session, frame: Frame }
 
 pub fn start(fleet: Fleet, size: (Int, Int) = (80, 24)) -> Screen {
-  var screen = Screen {
-    fleet,
-    app: App.new(fleet),
-    session: ui.Session.new(size),
-    frame: Frame.new(size),
-  }
+  resume(fleet, App.new(fleet), size)
+}
 
+// Draws an app as it stands, with no scrolling left from earlier keys.
+pub fn resume(fleet: Fleet, app: App, size: (Int, Int) = (80, 24)) -> Screen {
+  var screen = Screen { fleet, app, session: ui.Session.new(size), frame: Frame.new(size) }
   screen.press("")
   screen
 }

@@ -73,10 +73,7 @@ test "how the last page was scrolled never shows on the next, or on the next mod
     shown.press(move)
     if (shown.app.page, shown.app.model) == before or shown.app.selected != 0 { continue }
 
-    var fresh = screen.start(shown.fleet, size)
-    fresh.app = shown.app
-    fresh.press("")
-    expect shown.lines() == fresh.lines()
+    expect shown.lines() == screen.resume(shown.fleet, shown.app, size).lines()
   }
 }
 

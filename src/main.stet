@@ -11,7 +11,7 @@ import ./app { App }
 import ./condition { Values }
 import ./description
 import ./fleet { Fleet }
-import ./name_clash
+import ./naming { Clash }
 import ./saved_settings
 import ./source_lines { Mistake }
 import ./view
@@ -29,7 +29,7 @@ type ModelFiles = List<cli.File> where it.size > 0
 
 Options is cli.Cli { menus as "MENUS", models as "MODEL" }
 
-type LoadFailure { message: Text, exit_code: u8 = 1 }
+type BadFile { message: Text }
 
 // All that a key can change.
 type State { app: App, fleet: Fleet }
@@ -38,69 +38,10 @@ type State { app: App, fleet: Fleet }
 const time_to_stop = 5s
 
 fn read_file<T: Owned>(file: cli.File, parse: fn(Str) -> T fails Mistake) -> T {
-  bytes = io.read(file.path()) catch e { fail LoadFailure { message: "{e.unquoted()}" } }
+  bytes = io.read(file.path()) catch e { fail BadFile { message: "{e.unquoted()}" } }
   parse(source_lines.decode(bytes)) catch e {
-    fail LoadFailure { message: "{file.text()}:{e.line}: {e.message}" }
+    fail BadFile { message: "{file.text()}:{e.line}: {e.message}" }
   }
-}
-
-fn file_name(path: Str) -> Str {
-  (whole, name) = path.cut_last('/')
-  name else whole
-}
-
-fn file_stem(path: Str) -> Text {
-  whole = file_name(path)
-  (stem, _) = whole.cut_last('.')
-  if stem.is_empty() { whole } else { stem }
-}
-
-// Returns all that comes before the last slash, which is nothing if there's no slash.
-fn folders_of(path: Str) -> Str { path[..path.find_last('/') else 0] }
-
-// Names a model after its file, or by its whole path if that would be ambiguous.
-fn long_name(path: Text, all_paths: [Text]) -> Text {
-  stem = file_stem(path)
-  is_ambiguous =
-    all_paths.any(other => other != path and (file_stem(other) == stem or other == stem))
-  if is_ambiguous { path } else { stem }
-}
-
-// The same, but files with the same name lose what their paths share. This may be another's name.
-fn short_name(path: Text, all_paths: [Text]) -> Text {
-  stem = file_stem(path)
-  alike = all_paths.filter(other => file_stem(other) == stem)
-  if alike.all(other => other == path) { return long_name(path, all_paths) }
-
-  var common: Str = path
-  for other in alike { common = common.common_prefix(other) }
-  start = if common.find_last('/') is some(slash) { slash + 1 } else { 0 }
-
-  drops_file = all_paths.all(other => file_name(other) == file_name(path))
-    and alike.all(other => not folders_of(other[start..]).is_empty())
-  if drops_file { folders_of(path[start..]) } else { path[start..] }
-}
-
-// Returns a name for each path's model.
-fn model_names(paths: [Text]) -> List<Text> {
-  // What's said of one model can't be taken to be about another.
-  claim result.size == paths.size
-  claim every a in 0..paths.size {
-    every b in 0..paths.size {
-      if paths[a] != paths[b] { result[a] != result[b] }
-    }
-  }
-
-  names = paths.map(path => short_name(path, paths))
-  for a in 0..paths.size {
-    for b in 0..paths.size {
-      if paths[a] != paths[b] and names[a] == names[b] {
-        return paths.map(path => long_name(path, paths))
-      }
-    }
-  }
-
-  names
 }
 
 // Takes the path and the last line of each file that ends in a value.
@@ -113,12 +54,7 @@ fn cut_warning(files: [(Text, Int)]) -> Text? {
 
 fn load(options: Options) -> State {
   paths = options.models.map(file => copy file.text())
-  names = model_names(paths)
-  if name_clash.find(paths, names) is some((a, b)) {
-    reason = "unreadable characters give {paths[a]} and {paths[b]} the same name on screen"
-    fail LoadFailure { message: "models {a + 1} and {b + 1} need renaming: {reason}", exit_code: 2 }
-  }
-
+  names = naming.distinct_names(paths)
   setup = read_file(options.menus, text => description.parse(text))
   var saved = List<(Text, Values)>(), unfinished = List<(Text, Int)>()
   for at, file in options.models {
@@ -149,10 +85,17 @@ fn browse(take state: State) -> ui.Ending {
   ending
 }
 
+fn refuse(exit_code: u8, message: Str) -> u8 {
+  io.report(exit_code, "setup-options: {system.unquoted_line(message)}")
+}
+
 fn main() -> u8 {
   options = cli.read<Options>("setup-options") catch e { return cli.report(e) }
   state = load(options) catch e {
-    return io.report(e.exit_code, "setup-options: {system.unquoted_line(e.message)}")
+    return match e {
+      BadFile(file) => refuse(1, file.message)
+      Clash(clash) => refuse(2, clash.message)
+    }
   }
 
   ending = browse(state) catch e {

@@ -8,12 +8,10 @@ import system
 import terminal
 import extra/term_ui as ui
 import ./app { App }
-import ./condition { Values }
-import ./description
+import ./cut_files
 import ./fleet { Fleet }
+import ./loading { BadFile }
 import ./naming { Clash }
-import ./saved_settings
-import ./source_lines { Mistake }
 import ./view
 
 // No file is ever changed. An export can only make a new one.
@@ -29,47 +27,19 @@ type ModelFiles = List<cli.File> where it.size > 0
 
 Options is cli.Cli { menus as "MENUS", models as "MODEL" }
 
-type BadFile { message: Text }
-
 // All that a key can change.
 type State { app: App, fleet: Fleet }
 
 // How long the program has to finish after a signal such as SIGTERM.
 const time_to_stop = 5s
 
-fn read_file<T: Owned>(file: cli.File, parse: fn(Str) -> T fails Mistake) -> T {
-  bytes = io.read(file.path()) catch e { fail BadFile { message: "{e.unquoted()}" } }
-  parse(source_lines.decode(bytes)) catch e {
-    fail BadFile { message: "{file.text()}:{e.line}: {e.message}" }
-  }
-}
-
-// Takes the path and the last line of each file that ends in a value.
-fn cut_warning(files: [(Text, Int)]) -> Text? {
-  (path, line) = try files.first()
-  warning = "Warning: {path} may have been cut short, since line {line} has no line ending."
-  if files.size == 1 { return warning }
-  "{warning} So may {(files.size - 1).with_noun("other", "others")}."
-}
-
-fn load(options: Options) -> State {
-  paths = options.models.map(file => copy file.text())
-  names = naming.distinct_names(paths)
-  setup = read_file(options.menus, text => description.parse(text))
-  var saved = List<(Text, Values)>(), unfinished = List<(Text, Int)>()
-  for at, file in options.models {
-    (values, last_line) = read_file(file, text => {
-      (saved_settings.parse(text, setup), saved_settings.unfinished_line(text))
-    })
-
-    saved.push((names[at], values))
-    if last_line is some(line) { unfinished.push_unique((paths[at], line)) }
-  }
-
-  fleet = Fleet.new(setup, saved)
-  var app = App.new(fleet)
-  app.notice = cut_warning(unfinished)
-  State { app, fleet }
+// The names come first, so that a clash is reported before any mistake in a file.
+fn State.new(options: Options) -> State {
+  names = naming.distinct_names(options.models.map(file => copy file.text()))
+  loaded = loading.load(options.menus, options.models, names)
+  var app = App.new(loaded.fleet)
+  app.notice = cut_files.warning(loaded.cut_files)
+  State { app, fleet: loaded.fleet }
 }
 
 // Takes over the terminal, runs the view until it ends, and then puts the terminal back.
@@ -91,7 +61,7 @@ fn refuse(exit_code: u8, message: Str) -> u8 {
 
 fn main() -> u8 {
   options = cli.read<Options>("setup-options") catch e { return cli.report(e) }
-  state = load(options) catch e {
+  state = State.new(options) catch e {
     return match e {
       BadFile(file) => refuse(1, file.message)
       Clash(clash) => refuse(2, clash.message)

@@ -25,15 +25,6 @@ pub fn parse(text: Str, setup: Setup) -> Values {
   values
 }
 
-// Takes a text that `parse` accepts, and returns the number of its last line if its very last
-// character is part of a value. Such a file may have been cut short.
-pub fn unfinished_line(text: Str) -> Int? {
-  (whole, after_break) = text.cut_last('\n')
-  line = after_break else whole
-  if line.has('#') or not word_bytes.has(try line.bytes.last()) { return none }
-  text.count("\n") + 1
-}
-
 // Reads a value by itself, as it would be written after the `=`.
 pub fn parse_value(text: Str, domain: Domain) -> Int? {
   claim if result is some(value) { domain.allows(value) }

@@ -1,9 +1,10 @@
 // Tables with a column for each model: one entry and its settings, or all the entries that differ.
 import extra/term_ui as ui
 import extra/tui { Style }
-import ./app { App, Link }
+import ./app { App }
 import ./explanation
 import ./fleet { Fleet, Model }
+import ./pages { Link }
 import ./setup { EntryId }
 import ./widgets { muted }
 

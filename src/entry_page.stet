@@ -1,10 +1,11 @@
 // Why an entry is hidden, grayed out or shown, with the deciding parts of its conditions marked.
 import extra/term_ui as ui
 import extra/tui { Run, Style }
-import ./app { App, Link }
+import ./app { App }
 import ./condition { Truth, Values }
 import ./explanation
 import ./fleet { Fleet, Model }
+import ./pages { Link }
 import ./setup { EntryId, Rule, Setup }
 import ./visibility { Cause }
 import ./widgets { muted, strong }

@@ -1,7 +1,8 @@
 // A query, and all that matches it, hidden or not.
 import extra/term_ui as ui
-import ./app { App, Link }
+import ./app { App }
 import ./fleet { Fleet, Model }
+import ./pages { Link }
 import ./setup { Setup }
 import ./widgets { muted }
 

@@ -1,7 +1,8 @@
 // What the chosen model's trials have changed: its settings, and then its entries' visibility.
 import extra/term_ui as ui
-import ./app { App, Link }
+import ./app { App }
 import ./fleet { Fleet, Model }
+import ./pages { Link }
 import ./setup { Setup }
 import ./visibility
 import ./widgets

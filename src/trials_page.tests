@@ -1,4 +1,4 @@
-import ./app { Page }
+import ./pages { Page }
 import ./plain_model { Saved, World, entry_count, model_count, numbers, setting_count, value_text }
 import ./screen { Screen, after, down, escape, left }
 import ./setup { EntryId, SettingId }

@@ -5,7 +5,7 @@ import ./fixes { Fix }
 import ./fleet { Fleet, Model, ModelId, differs }
 import ./search
 import ./setup { EntryId, SettingId, Setup }
-import ./steps { Answer, Plan }
+import ./steps { Answer, Plan, SideEffect }
 import ./visibility { verdict }
 
 pub type Page =
@@ -20,6 +20,9 @@ pub type Page =
 
 // A row of a page, which can be selected and opened.
 pub type Link = entry(EntryId) | setting(SettingId) | fix(Fix)
+
+// What a row on the page of steps is about. `at` is a position in the plan's steps.
+pub type PlanRow = step(at: Size, option: EntryId) | side_effect(SideEffect)
 
 // Says which rows a page has. Those of a setting, a comparison and the steps are only tested.
 pub spec fn are_rows_of(
@@ -113,14 +116,19 @@ fn entry_links(setup: Setup, id: EntryId, model: Model) -> List<Link> {
   settings + menus + fixes.find(setup, id, model.values).map(fix => Link.fix(fix))
 }
 
-// A step leads to its option.
+// A step leads to its option, and a side effect to its entry.
 fn plan_links(setup: Setup, plan: Plan) -> List<Link> {
-  options = plan.steps.map(step => {
-    :option(entry) = setup.settings[step.setting].source else panic("a step sets an option")
-    Link.entry(entry)
+  List.filled_by(plan.steps.size + plan.side_effects.size, row => match plan_row(setup, plan, row) {
+    :step(_, option) => Link.entry(option)
+    :side_effect(effect) => Link.entry(effect.entry)
   })
+}
 
-  options + plan.side_effects.map(effect => Link.entry(effect.entry))
+// The steps come first, and then the side effects.
+pub fn plan_row(setup: Setup, plan: Plan, row: Size) -> PlanRow {
+  step = plan.steps.get(row) else return :side_effect(plan.side_effects[row - plan.steps.size])
+  :option(entry) = setup.settings[step.setting].source else panic("a step sets an option")
+  :step(row, entry)
 }
 
 fn trial_links(setup: Setup, model: Model) -> List<Link> {

@@ -5,8 +5,9 @@ import ./app { App }
 import ./changes
 import ./explanation
 import ./fleet { Fleet, Model }
+import ./pages
 import ./setup { EntryId, Setup }
-import ./steps { Answer, Plan }
+import ./steps { Answer, Plan, SideEffect }
 import ./widgets { muted }
 
 pub fn show(edit app: App, fleet: Fleet, id: EntryId) {
@@ -22,7 +23,10 @@ pub fn show(edit app: App, fleet: Fleet, id: EntryId) {
       ui.text(side_effects_text(plan), style: muted)
       ui.separator()
       app.select(ui.list("steps", app.links.size, app.selected, row => {
-        plan_row(fleet.setup, model, plan, row, row == app.selected)
+        match pages.plan_row(fleet.setup, plan, row) {
+          :step(at, option) => step_row(fleet.setup, model, plan, at, option)
+          :side_effect(effect) => side_effect_row(fleet.setup, effect, row == app.selected)
+        }
       }))
     } else if answer is :unsure(missing) {
       ui.separator()
@@ -55,21 +59,17 @@ fn side_effects_text(plan: Plan) -> Text {
   "{plan.side_effects.size.with_noun("other entry", "other entries")} would end up different."
 }
 
-// The steps come first, and then the side effects.
-fn plan_row(setup: Setup, model: Model, plan: Plan, row: Size, is_selected: Bool) {
-  if plan.steps.get(row) is some(step) {
-    setting = setup.settings[step.setting]
-    :option(entry) = setting.source else panic("a step sets an option")
-    old_value = changes.value_in(model.values, plan.steps[..row], step.setting)
-    (from, to) = (widgets.text_of(setting, old_value), widgets.text_of(setting, step.value))
-    widgets.kind_row("{row + 1}.", () => {
-      ui.text("{setup.path(entry)} from {from} to {to}", width: :fill)
-    })
+fn step_row(setup: Setup, model: Model, plan: Plan, at: Size, option: EntryId) {
+  step = plan.steps[at]
+  setting = setup.settings[step.setting]
+  old_value = changes.value_in(model.values, plan.steps[..at], step.setting)
+  (from, to) = (widgets.text_of(setting, old_value), widgets.text_of(setting, step.value))
+  widgets.kind_row("{at + 1}.", () => {
+    ui.text("{setup.path(option)} from {from} to {to}", width: :fill)
+  })
+}
 
-    return
-  }
-
-  effect = plan.side_effects[row - plan.steps.size]
+fn side_effect_row(setup: Setup, effect: SideEffect, is_selected: Bool) {
   widgets.kind_row("Also", () => {
     widgets.path_cell(setup, effect.entry, is_selected)
     widgets.visibility_change(effect.before, effect.after)

@@ -1,13 +1,12 @@
-// Where the user is, and how she moves about. This module knows nothing about the screen.
+// Where the user is, and how she moves about. Trials go through here too, so that the page's rows
+// stay current. This module knows nothing about the screen.
 import ./changes { Change }
-import ./exporting
 import ./fleet { Fleet, ModelId, Trial, is_same_but_for_trials }
 import ./pages { Link, Page, are_rows_of }
-import ./saved_settings
 import ./setup { EntryId, SettingId }
 import ./steps { Answer }
 
-// The answer that's being typed, and why the last one was refused.
+// The reply that's being typed, and why the last one was refused. src/questions.stet acts on it.
 pub data Question { topic: Topic, typed: Text = "", complaint: Text? = none }
 
 pub type Topic = value(SettingId) | file_name
@@ -34,6 +33,11 @@ pub spec fn App.is_current(self, fleet: Fleet) -> Bool {
       and @steps == steps.find(fleet.setup, id, model.values)
     else => @steps is none
   }
+}
+
+// The page, the row, the model and the way back are the same in both.
+pub spec fn is_same_place(a: App, b: App) -> Bool {
+  identical(b, App { ..a, question: b.question, notice: b.notice })
 }
 
 pub fn App.new(fleet: Fleet) -> App {
@@ -116,53 +120,11 @@ pub fn App.try_out(edit self, edit fleet: Fleet, trial: Trial) {
   @refresh(fleet, @selected_link())
 }
 
-// Tries the value that was typed, or asks again if the setting doesn't allow it.
-pub fn App.answer(edit self, edit fleet: Fleet, setting: SettingId, typed: Str) {
-  claim if (old self).is_current(old fleet) { @is_current(fleet) }
-  claim is_same_but_for_trials(old fleet, fleet, @model)
-
-  if typed.is_blank() { return }
-
-  value = saved_settings.parse_value(typed, fleet.setup.settings[setting].domain)
-  if value is none and typed.trim() != "?" {
-    @question = Question { topic: :value(setting), complaint: "`{typed.trim()}` isn't allowed." }
-    return
-  }
-
-  @question = none
-  @try_out(edit fleet, [Change { setting, value }])
-}
-
 pub fn App.undo_trial(edit self, edit fleet: Fleet) {
   claim @is_current(fleet) and is_same_but_for_trials(old fleet, fleet, @model)
 
   fleet.undo_trial(@model)
   @refresh(fleet, @selected_link())
-}
-
-// Writes the model's values to a new file, or asks again if that can't be done.
-pub fn App.export(edit self, fleet: Fleet, name: Str) {
-  // It announces a file only if the present model was saved under that name.
-  claim if @notice != old @notice {
-    any exporting.save(saved, setup, path) returned _ {
-      identical(saved, fleet.models[@model].value)
-        and identical(setup, fleet.setup.value)
-        and path == name
-    }
-  }
-
-  // The page, the row, the model and the way back stay as they were.
-  claim identical(self, App { ..old self, question: @question, notice: @notice })
-
-  if name.is_empty() { return }
-
-  model = fleet.models[@model]
-  exporting.save(model, fleet.setup, name) catch e {
-    @question = Question { topic: :file_name, complaint: "Can't write {e.unquoted()}." }
-    return
-  }
-
-  (@question, @notice) = (none, "Exported {model.name} to {name}")
 }
 
 // Returns the entry that the page is about, or else the one that's selected.

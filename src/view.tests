@@ -22,7 +22,7 @@ test "the selection stays on its entry when rows above it come and go" {
   expect shown.highlighted() == ["Two"]
 }
 
-const keys: List<Text> = [
+const common_keys: List<Text> = [
   "\r",
   "\t",
   down,
@@ -55,7 +55,7 @@ test "no keys cause a panic or a stray selection, at any size" (
 ) with Fs, Disk, FileInfo, FileControl = FakeDisk.new() {
   var shown = screen.start(samples.laptops(), (columns % 100, rows % 30))
   for choice in choices {
-    shown.press(keys[choice % keys.size])
+    shown.press(common_keys[choice % common_keys.size])
     expect shown.app.links.is_empty() or shown.app.selected_link() is not none
   }
 }

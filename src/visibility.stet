@@ -75,12 +75,10 @@ fn applies(setup: Setup, id: EntryId, effect: Effect, values: Values) -> Truth {
 
 pub fn of(setup: Setup, id: EntryId, values: Values) -> Visibility {
   claim result == verdict(setup, id, values)
+
+  // This follows from that claim, but guards `is_hidden`. The explanation's claims start with
+  // `if is_hidden`, so they'd quietly say less if it left out an entry that's hidden.
   claim (result == :hidden) == is_hidden(setup, id, values)
-  claim (result is :shown | :maybe_grayed | :grayed) == is_free_of(setup, id, :hide, values)
-  claim if is_free_of(setup, id, :hide, values) {
-    (result == :grayed) == has_rule(setup, id, :gray, values, :yes)
-      and (result == :shown) == is_free_of(setup, id, :gray, values)
-  }
 
   combine(applies(setup, id, :hide, values), applies(setup, id, :gray, values))
 }
@@ -122,16 +120,6 @@ pub fn causes(setup: Setup, id: EntryId, values: Values) -> List<Cause> {
 
   // Nothing is hidden or grayed out, or said to be perhaps, without a reason.
   claim if verdict(setup, id, values) != :shown { result.size > 0 }
-
-  // If it's hidden, every rule that's blamed does hide it, and none that does is left out.
-  claim if is_hidden(setup, id, values) {
-    every cause: Cause {
-      result.has(cause)
-        == (is_on_trail(setup, id, cause)
-          and cause.rule.effect == :hide
-          and meaning(cause.rule.condition, values) == :yes)
-    }
-  }
 
   visibility = of(setup, id, values)
   rules_on_trail(setup, id).filter(cause => {

@@ -2,7 +2,7 @@ import ./description
 import ./main { first_screen, give_models, run_and_quit }
 import ./samples
 import ./saved_settings
-import ./screen
+import ./screen { down }
 
 with Env = main.env_with_examples(), Fs, Disk, FileInfo, FileControl = main.disk_with_examples()
 
@@ -38,7 +38,7 @@ test "the warning names the first such file and counts the rest, until the next 
     "Warning: cut.txt may have been cut short, since line 3 has no line ending. {count}s steps"
   )
 
-  shown.press(screen.down)
+  shown.press(down)
   expect shown.highlighted() == ["Startup >"] and not shown.shows("Warning")
 
   shown.press("/memory_gb\r")

@@ -1,6 +1,6 @@
 import ./plain_model { EntryNumber, PlainRule, Saved, World, model_count, predicate, value_text }
 import ./samples
-import ./screen { Screen, after, down, escape }
+import ./screen { Screen, after, down, escape, home, page_down, page_up }
 
 // These open an option on office-14.
 const usb_boot = "{down}\r{down.repeat(3)}\r"
@@ -48,9 +48,9 @@ test "the rule that's responsible comes first, and the rest scroll into view" {
   var shown = screen.start(samples.fleet_of(menus, [("x", "")]))
   shown.press("h\r")
   expect shown.shows("line 32: true") and not shown.shows("line 31:")
-  shown.press("\x1b[6~".repeat(20))
+  shown.press(page_down.repeat(20))
   expect shown.shows("line 31: false")
-  shown.press("\x1b[5~".repeat(20))
+  shown.press(page_up.repeat(20))
   expect shown.shows("line 32: true")
 }
 
@@ -59,10 +59,10 @@ test "the rule that's responsible is in view, however far the last page was scro
     + "  gray if false\n".repeat(30)
     + "  action \"Thing\""
   var shown = screen.start(samples.fleet_of(menus, [("a", "f = a"), ("b", "f = b")]))
-  shown.press("/thing\r\x1b[6~\t")
+  shown.press("/thing\r{page_down}\t")
   expect shown.shows("line 3: true hide if f == b")
 
-  shown.press("\x1b[6~{down}\r")
+  shown.press("{page_down}{down}\r")
   expect shown.shows("Its own, line 3: true hide if f == b")
 }
 
@@ -108,7 +108,7 @@ test "scrolling skips no line on a short screen" {
   var seen = ""
   for _ in 0..6 {
     seen.add(short.frame.text())
-    short.press("\x1b[6~")
+    short.press(page_down)
   }
 
   for line in [
@@ -235,7 +235,7 @@ test "the causes and fixes are the plain model's, and each opens its page" (
     rows = shown.lines()
       .filter(line => ["Setting ", "Menu ", "Fix "].any(start => line.starts_with(start)))
     var links = List<(Text, Text)>()
-    shown.press("\x1b[H")
+    shown.press(home)
     for row in rows {
       shown.press("\r")
       links.push((row, shown.lines()[1]))

@@ -2,7 +2,7 @@ import system { FakeDisk }
 import tasks
 import ./plain_model { World, setting_count, value_text }
 import ./samples
-import ./screen { after, down, escape }
+import ./screen { after, down, end, escape, left, page_down, page_up, up }
 import ./setup { ids_by_name }
 
 with Fs, Disk, FileInfo, FileControl = FakeDisk.new()
@@ -120,7 +120,7 @@ test "a file that's already there is never changed, even if an export made it" {
 test "x works on every page but the search, and leaves it as it was" {
   run_as_written()
   page = each("", "\r", "/usb\r", "/usb\rv", "/usb\rc", "d", "/usb\rs", "w")
-  scrolling = each("", "\x1b[6~", "\x1b[F", "\x1b[F{screen.up}")
+  scrolling = each("", page_down, end, "{end}{up}")
   var shown = screen.start(samples.laptops(), (80, each(12, 24)))
   keys = "\t{tpm}t?\r{escape}{escape}{page}{scrolling}"
   shown.press(keys)
@@ -129,7 +129,7 @@ test "x works on every page but the search, and leaves it as it was" {
   expect shown.shows("x export")
 
   // None of these keys reaches the page behind the question.
-  shown.press("x\t{down}{screen.left}\x1b[6~\x1b[6~\x1b[5~{escape}")
+  shown.press("x\t{down}{left}{page_down}{page_down}{page_up}{escape}")
   expect shown.frame.text() == before
 
   shown.press("xa.txt\r")

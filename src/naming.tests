@@ -1,7 +1,7 @@
 import system
 import ./main { first_screen, give_models, loaded_fleet, run_and_quit }
 import ./samples
-import ./screen
+import ./screen { escape }
 
 with Env = main.env_with_examples(), Fs, Disk, FileInfo, FileControl = main.disk_with_examples()
 
@@ -206,7 +206,7 @@ test "an unreadable name loads if it's like no other" {
 fn drawings_of(name: Str) -> List<Text> {
   var shown = screen.start(samples.fleet_of("action \"A\"", [(name, "")]), (60, 10))
   var drawings: List<Text> = [shown.frame.text().cut('\n').0]
-  for key in ["e", "w", "{screen.escape}c"] {
+  for key in ["e", "w", "{escape}c"] {
     shown.press(key)
     drawings.push(shown.frame.text().lines()[1..].join("\n"))
   }

@@ -8,7 +8,14 @@ import ./view
 
 pub const up = "\x1b[A"
 pub const down = "\x1b[B"
+pub const right = "\x1b[C"
 pub const left = "\x1b[D"
+pub const home = "\x1b[H"
+pub const end = "\x1b[F"
+pub const page_up = "\x1b[5~"
+pub const page_down = "\x1b[6~"
+pub const shift_tab = "\x1b[Z"
+pub const backspace = "\x7f"
 
 // Only the pause after it tells Esc from the start of an Alt key. This character stands for one.
 const pause = "\u{e000}"
@@ -67,7 +74,7 @@ pub fn Screen.scroll_through(edit self) -> Text {
   var screens: List<Text> = [@lines().join(" ")]
   loop {
     before = @frame.text()
-    @press("\x1b[6~")
+    @press(page_down)
     if @frame.text() == before { return screens.join(" ") }
     screens.push(@lines().join(" "))
   }

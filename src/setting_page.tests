@@ -1,6 +1,6 @@
 import ./plain_model { World, entry_count, numbers, setting_count }
 import ./samples
-import ./screen { after, down, escape }
+import ./screen { after, backspace, down, escape, page_down }
 import ./setup { SettingId }
 
 // These open an option on travel-13, where it's hidden.
@@ -36,7 +36,7 @@ test "a fact has a page too" {
 test "PgDn moves through a setting's readers, if the text above them fits" {
   menus = "variable v \"Variable\": a, b\n" + "action \"A\"\n hide if v == a\n".repeat(50)
   var shown = screen.start(samples.fleet_of(menus, [("x", "")]))
-  shown.press("/variable\r\x1b[6~")
+  shown.press("/variable\r{page_down}")
   expect shown.app.selected > 10
 }
 
@@ -46,7 +46,7 @@ test "m goes to the subject's place in the menus, even if it's hidden" {
 }
 
 test "Backspace goes up to the menu around this one" {
-  expect after("{pxe_boot}m\x7f").highlighted() == ["Network Boot > hidden"]
+  expect after("{pxe_boot}m{backspace}").highlighted() == ["Network Boot > hidden"]
 }
 
 test "v opens an option's setting, even if nothing reads it" {

@@ -1,12 +1,12 @@
 import random
 import system { FakeDisk }
 import ./samples
-import ./screen { after, down, escape, left }
+import ./screen { after, backspace, down, end, escape, left, page_down, right, shift_tab, up }
 
 test "Tab and the arrows go around the models" {
   expect after(each("", "\t\t\t", "\t{left}")).shows("Model: [office-14] travel-13 prototype")
-  expect after(each("\t", "\x1b[C")).shows("Model: office-14 [travel-13] prototype")
-  expect after(each("\t\t", left, "\x1b[Z")).shows("Model: office-14 travel-13 [prototype]")
+  expect after(each("\t", right)).shows("Model: office-14 [travel-13] prototype")
+  expect after(each("\t\t", left, shift_tab)).shows("Model: office-14 travel-13 [prototype]")
 }
 
 test "only the chosen model is named if the rest don't fit" {
@@ -27,9 +27,9 @@ const common_keys: List<Text> = [
   "\t",
   down,
   down,
-  screen.up,
-  screen.escape,
-  "\x7f",
+  up,
+  escape,
+  backspace,
   "e",
   "h",
   "/",
@@ -44,8 +44,8 @@ const common_keys: List<Text> = [
   "x",
   "s",
   "?",
-  "\x1b[F",
-  "\x1b[6~",
+  end,
+  page_down,
 ]
 
 test "no keys cause a panic or a stray selection, at any size" (
@@ -60,7 +60,7 @@ test "no keys cause a panic or a stray selection, at any size" (
   }
 }
 
-const moves: List<Text> = ["\r", "\t", down, screen.escape, "e", "m", "c", "d", "s", "\x1b[F"]
+const moves: List<Text> = ["\r", "\t", down, escape, "e", "m", "c", "d", "s", end]
 
 // A list scrolls to its selection, so only a page whose first row is selected is compared.
 test "how the last page was scrolled never shows on the next, or on the next model" {
@@ -68,7 +68,7 @@ test "how the last page was scrolled never shows on the next, or on the next mod
   var shown = screen.start(samples.laptops(), size)
   shown.press(each("/http\r", "\t/pxe ret\r", "d"))
   for move in [each(moves), each(moves)] {
-    shown.press("\x1b[6~")
+    shown.press(page_down)
     before = (copy shown.app.page, shown.app.model)
     shown.press(move)
     if (shown.app.page, shown.app.model) == before or shown.app.selected != 0 { continue }
@@ -92,7 +92,7 @@ test "t tries a fix, and u takes it back" {
     and shown.lines().has("s steps v value u undo w what changed x export")
   expect after("{delay_fix}td").shows("USB Boot Startup shown shown may be hidden")
 
-  shown.press("u\x1b[F")
+  shown.press("u{end}")
   expect shown.lines() == before
 }
 
@@ -162,7 +162,7 @@ test "Alt keys edit words as a shell does" {
 // Returns what a terminal sends for each key but Esc, with or without Shift and Ctrl.
 fn plain_keys() -> List<Text> {
   List.filled_by(128, code => "{Char(u8(code))}").filter(key => key != "\x1b")
-    + ["é", "\x1b[Z", "\x1bOP"]
+    + ["é", shift_tab, "\x1bOP"]
     + "ABCDFH".chars.map(letter => "\x1b[{letter}")
     + "2356".chars.map(digit => "\x1b[{digit}~")
 }

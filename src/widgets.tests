@@ -1,7 +1,7 @@
 // Text that's too long for its place can still be read.
 import ./fleet { Fleet }
 import ./samples
-import ./screen { Screen, down }
+import ./screen { Screen, down, up }
 
 const root_ports = """
   variable lock "Lock": off, on
@@ -75,7 +75,7 @@ test "a selected row that wraps is wholly in view, even at the foot of a list" {
 
   for row in reverse 0..30 {
     expect shown.shows("end{row}.")
-    shown.press(screen.up)
+    shown.press(up)
   }
 }
 

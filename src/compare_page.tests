@@ -39,8 +39,7 @@ test "d lists just the entries that differ, and each opens its comparison" {
 }
 
 test "it says so if the models agree" {
-  var shown =
-    screen.start(samples.fleet_of(samples.menus, [("a", samples.office), ("b", samples.office)]))
+  var shown = screen.of_models(samples.menus, [("a", samples.office), ("b", samples.office)])
   shown.press("d")
   expect shown.shows("Every entry has the same visibility")
 }
@@ -61,8 +60,7 @@ test "the last of four models is shown beside two others at 80 columns" {
 
 test "one model's long name doesn't crowd out the others" {
   names = ["a", "b", "c", "long".repeat(12)]
-  var shown =
-    screen.start(samples.fleet_of(samples.menus, names.map(name => (name[..], samples.office))))
+  var shown = screen.of_models(samples.menus, names.map(name => (name[..], samples.office)))
   shown.press(compare_usb_boot)
   expect shown.lines().has("a b c") and shown.shows("USB Boot Startup shown shown shown")
 }
@@ -91,10 +89,7 @@ test "no run of columns that fits and has the chosen one is longer than the one 
 test "a long name for a model leaves room for the entries' titles" {
   folder = "firmware/exports/2027-01-05/nightly-build-4471/consumer-notebooks"
   (office, travel) = ("{folder}/office/settings.txt", "{folder}/travel/settings.txt")
-  var shown = screen.start(samples.fleet_of(samples.menus, [
-    (office, samples.office),
-    (travel, samples.travel),
-  ]))
+  var shown = screen.of_models(samples.menus, [(office, samples.office), (travel, samples.travel)])
   shown.press("\td")
   expect shown.shows("USB Boot Startup hidden")
   expect shown.shows("travel/settings.txt") and shown.shows("2 of 2")

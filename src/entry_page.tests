@@ -45,7 +45,7 @@ test "e explains a menu without entering it" {
 
 test "the rule that's responsible comes first, and the rest scroll into view" {
   menus = "action \"A\"\n" + "  hide if false\n".repeat(30) + "  hide if true"
-  var shown = screen.start(samples.fleet_of(menus, [("x", "")]))
+  var shown = screen.of_one_model(menus)
   shown.press("h\r")
   expect shown.shows("line 32: true") and not shown.shows("line 31:")
   shown.press(page_down.repeat(20))
@@ -58,7 +58,7 @@ test "the rule that's responsible is in view, however far the last page was scro
   menus = "fact f \"F\": a, b\nmenu \"M\"\n  hide if f == b\n"
     + "  gray if false\n".repeat(30)
     + "  action \"Thing\""
-  var shown = screen.start(samples.fleet_of(menus, [("a", "f = a"), ("b", "f = b")]))
+  var shown = screen.of_models(menus, [("a", "f = a"), ("b", "f = b")])
   shown.press("/thing\r{page_down}\t")
   expect shown.shows("line 3: true hide if f == b")
 
@@ -88,7 +88,7 @@ test "a fix warns of what may get in its way" {
       gray if a == on
     variable v "V": off, on
     """
-  var shown = screen.start(samples.fleet_of(menus, [("x", "a = off\nv = off")]))
+  var shown = screen.of_one_model(menus, "a = off\nv = off")
   shown.press("h\r")
   expect shown.shows("Set a to on to reveal it, though it is grayed out (a: its option is hidden).")
   expect shown.shows("Set v to on to reveal it (v: in no menu).")
@@ -97,7 +97,7 @@ test "a fix warns of what may get in its way" {
 test "a long list of fixes scrolls with the selection" {
   choices = List.filled_by(50, at => "c{at}").join(", ")
   menus = "option a \"A\": {choices}\n  hide if a == c0"
-  var shown = screen.start(samples.fleet_of(menus, [("x", "a = c0")]))
+  var shown = screen.of_one_model(menus, "a = c0")
   shown.press("h\r{down.repeat(60)}")
   expect shown.shows("Set a to c49") and shown.shows("hide if a == c0")
 }

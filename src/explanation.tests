@@ -35,7 +35,7 @@ test "the menu that's named is the one with the condition, however far out" {
         action "A"
           hide if true
     """
-  expect summary_of(samples.fleet_of(menus, [("x", "")]), 0, "A")
+  expect summary_of(samples.one_model(menus), 0, "A")
     == `It is hidden on x, because it's inside the menu "Outer", which is hidden, and its own condition holds.`
 }
 
@@ -47,6 +47,6 @@ test "only the settings in the deciding parts are responsible" {
 }
 
 test "of two settings that are compared, the missing one is responsible" {
-  fleet = samples.fleet_of(samples.menus, [("x", "charge_start = 75")])
+  fleet = samples.one_model(samples.menus, "charge_start = 75")
   expect blamed(fleet, 0, "Calibrate Battery") == ["charge_stop"]
 }

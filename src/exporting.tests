@@ -42,8 +42,7 @@ test "an export can be compared with the model that it came from" {
   run_as_written()
   _ = after("{boot_mode_tried}xrepro.txt\r")
   repro = written("repro.txt")
-  var shown =
-    screen.start(samples.fleet_of(samples.menus, [("travel-13", samples.travel), ("repro", repro)]))
+  var shown = screen.of_models(samples.menus, [("travel-13", samples.travel), ("repro", repro)])
   shown.press("d")
   expect not shown.shows("tried") and shown.app.links.size == 3
   expect shown.shows(
@@ -65,12 +64,12 @@ test "a missing value has no line, and one that's supplied takes its place in th
 test "numbers are in decimal, choices are as they're spelled, and no values make an empty file" {
   run_as_written()
   menus = "option size \"Size\": -5..0x7FFFFFFFFFFFFFFF\noption port \"Port\": 0x3F8, 0x2F8"
-  var shown = screen.start(samples.fleet_of(menus, [("m", "port = 0x2F8\nsize = 0x1000")]))
+  var shown = screen.of_one_model(menus, "port = 0x2F8\nsize = 0x1000")
   shown.press("xa.txt\rvt-5\rxb.txt\rt?\r{escape}{down}vt?\rxc.txt\r")
   expect written("a.txt") == "size = 4096\nport = 0x2F8\n"
   expect written("b.txt") == "size = -5\nport = 0x2F8\n"
   expect written("c.txt") == ""
-  expect samples.fleet_of(menus, [("c", written("c.txt"))]).models[0].values.is_empty()
+  expect samples.one_model(menus, written("c.txt")).models[0].values.is_empty()
 }
 
 test "no folder is made, and the question stays open for a name with any letters" {
@@ -234,6 +233,6 @@ test "after any trials, an export loads as the tried values" (world: World, tria
   shown.press("xa.txt\r")
   expect shown.fleet.models.map(model => copy model.trials) == before
 
-  loaded = samples.fleet_of(world.description(), [("a", written("a.txt"))]).models[0]
+  loaded = samples.one_model(world.description(), written("a.txt")).models[0]
   for which, value in tried { expect loaded.values.get(ids["s{which}"]) == value }
 }

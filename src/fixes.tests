@@ -17,7 +17,7 @@ fn offered_for(condition: Str, saved: Str) -> List<Text> {
     action "A"
       hide if {condition}
     """
-  offered(samples.fleet_of(menus, [("x", saved)]), 0, "A")
+  offered(samples.one_model(menus, saved), 0, "A")
 }
 
 test "each single change that reveals an option is offered" {
@@ -45,7 +45,7 @@ test "a grayed-out option gets the changes that enable it" {
 
 test "a fix says if the option will still be grayed out" {
   saved = samples.travel.replace("pxe_boot = ipv4", "pxe_boot = off")
-  expect offered(samples.fleet_of(samples.menus, [("x", saved)]), 0, "PXE Retries")
+  expect offered(samples.one_model(samples.menus, saved), 0, "PXE Retries")
     == ["network_stack=on grayed"]
 }
 

@@ -204,7 +204,7 @@ test "an unreadable name loads if it's like no other" {
 
 // Returns how the screen names a model at its top, in a sentence, in a title and over a column.
 fn drawings_of(name: Str) -> List<Text> {
-  var shown = screen.start(samples.fleet_of("action \"A\"", [(name, "")]), (60, 10))
+  var shown = screen.of_models("action \"A\"", [(name, "")], size: (60, 10))
   var drawings: List<Text> = [shown.frame.text().cut('\n').0]
   for key in ["e", "w", "{escape}c"] {
     shown.press(key)

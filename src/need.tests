@@ -12,7 +12,7 @@ fn hidden_by(text: Str) -> Fleet {
     action "Go"
       hide if {text}
     """
-  samples.fleet_of(menus, [("x", "a = 1\nb = 2\nfour = 4")])
+  samples.one_model(menus, "a = 1\nb = 2\nfour = 4")
 }
 
 fn need_to_reveal(fleet: Fleet) -> Need {

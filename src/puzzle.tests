@@ -5,7 +5,7 @@ import ./samples
 fn switches(rules: [(Str, Str)]) -> Fleet {
   menus = rules.map(((name, rule)) => "option {name} \"{name}\": off, on\n hide if {rule}\n")
   saved = rules.map(((name, _)) => "{name} = off\n")
-  samples.fleet_of(menus.join("") + "fact f \"F\": off, on", [("x", saved.join("") + "f = off")])
+  samples.one_model(menus.join("") + "fact f \"F\": off, on", saved.join("") + "f = off")
 }
 
 fn names(fleet: Fleet, ids: [SettingId]) -> Text {

@@ -14,6 +14,9 @@ pub fn fleet_of(menus_text: Str, saved: [(Str, Str)]) -> Fleet {
   Fleet.new(setup, saved.map(((name, text)) => (copy name, saved_settings.parse(text, setup))))
 }
 
+// The model is named x.
+pub fn one_model(menus_text: Str, saved: Str = "") -> Fleet { fleet_of(menus_text, [("x", saved)]) }
+
 pub fn laptops() -> Fleet {
   fleet_of(menus, [("office-14", office), ("travel-13", travel), ("prototype", prototype)])
 }

@@ -11,7 +11,7 @@ fn tried(condition: Str, saved: Str, reach: Int = 1) -> (List<Int>, Bool) {
     action "Go"
       hide if {condition}
     """
-  fleet = samples.fleet_of(menus, [("x", saved)])
+  fleet = samples.one_model(menus, saved)
   (n, values, domain) = (SettingId(0), fleet.models[0].values, fleet.setup.settings[0].domain)
   var budget = Budget { left: 10_000 }
   goal = Goal { setup: fleet.setup, values, entry: EntryId(2), effects: [:hide] }

@@ -21,14 +21,26 @@ pub const backspace = "\x7f"
 const pause = "\u{e000}"
 pub const escape = "\x1b{pause}"
 
+const usual_size: (Int, Int) = (80, 24)
+
 pub data Screen { fleet: Fleet, app: App, session: ui.Session, frame: Frame }
 
-pub fn start(fleet: Fleet, size: (Int, Int) = (80, 24)) -> Screen {
+pub fn start(fleet: Fleet, size: (Int, Int) = usual_size) -> Screen {
   resume(fleet, App.new(fleet), size)
 }
 
+// Takes the texts of a description and of one model's file.
+pub fn of_one_model(menus: Str, saved: Str = "", size: (Int, Int) = usual_size) -> Screen {
+  start(samples.one_model(menus, saved), size)
+}
+
+// The same, with a name and a text for each model.
+pub fn of_models(menus: Str, saved: [(Str, Str)], size: (Int, Int) = usual_size) -> Screen {
+  start(samples.fleet_of(menus, saved), size)
+}
+
 // Draws an app as it stands, with no scrolling left from earlier keys.
-pub fn resume(fleet: Fleet, app: App, size: (Int, Int) = (80, 24)) -> Screen {
+pub fn resume(fleet: Fleet, app: App, size: (Int, Int) = usual_size) -> Screen {
   var screen = Screen { fleet, app, session: ui.Session.new(size), frame: Frame.new(size) }
   screen.press("")
   screen

@@ -1,4 +1,3 @@
-import ./samples
 import ./screen { after, down, escape }
 
 test "hidden options are found, and marked" {
@@ -42,7 +41,7 @@ test "a query that's pasted from a report finds its option, whichever spaces it 
 
 test "an accent matches whether it's stored as one character or two" {
   spellings = ["\u{c9}cran", "E\u{301}cran"]
-  var shown = screen.start(samples.fleet_of("action \"{each(spellings)}\"", [("x", "")]))
+  var shown = screen.of_one_model("action \"{each(spellings)}\"")
   shown.press("/{each(spellings)}")
   expect shown.shows("1 match")
 }
@@ -131,7 +130,7 @@ test "a search lists just what has every word, hidden or not, best first" (
     :piece => copy word.piece
   })
 
-  var shown = screen.start(samples.fleet_of(description_of(lines, fact_title), [("x", "")]))
+  var shown = screen.of_one_model(description_of(lines, fact_title))
   shown.press("/{typed.join(" ")}")
   expect shown.lines()
       .filter(line => line.starts_with("T") and line[1].is_digit())

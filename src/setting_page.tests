@@ -1,5 +1,4 @@
 import ./plain_model { World, entry_count, numbers, setting_count }
-import ./samples
 import ./screen { after, backspace, down, escape, page_down }
 import ./setup { SettingId }
 
@@ -35,7 +34,7 @@ test "a fact has a page too" {
 
 test "PgDn moves through a setting's readers, if the text above them fits" {
   menus = "variable v \"Variable\": a, b\n" + "action \"A\"\n hide if v == a\n".repeat(50)
-  var shown = screen.start(samples.fleet_of(menus, [("x", "")]))
+  var shown = screen.of_one_model(menus)
   shown.press("/variable\r{page_down}")
   expect shown.app.selected > 10
 }
@@ -119,7 +118,7 @@ test "a missing value that's tried is given as the saved one" {
 test "a refusal names every choice, however many there are" {
   choices = List.filled_by(300, at => "choice{at}")
   menus = "option o \"O\": {choices.join(", ")}"
-  var shown = screen.start(samples.fleet_of(menus, [("x", "")]))
+  var shown = screen.of_one_model(menus)
   shown.press("vtnone\r")
   expect shown.shows("`none` isn't allowed.")
   seen = shown.scroll_through()

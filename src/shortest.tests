@@ -223,7 +223,7 @@ fn drawn_fleet(highs: [Int], rarity: Int, edit rng: random.Rng) -> Fleet {
     if rng.below(rarity) > 0 { saved.add("s{at} = {rng.below(high + 1)}\n") }
   }
 
-  samples.fleet_of(menus, [("x", saved)])
+  samples.one_model(menus, saved)
 }
 
 test "the steps are a plain search's, where options lock each other" (seed: u64) {
@@ -249,6 +249,6 @@ test "the steps are a plain search's, where numbers have to line up" (seed: u64)
   start = ["false", "s0 {sign} {rng.below(15)}"][rng.below(2)]
   end = ["false", "not s2 {sign} {rng.below(15)}"][rng.below(2)]
   menus.add("action \"Go\"\n  hide if {start} or s1 {sign} s0 or s2 {sign} s1 or {end}")
-  fleet = samples.fleet_of(menus, [("x", saved)])
+  fleet = samples.one_model(menus, saved)
   expect_plain_answer(fleet.setup, EntryId(3), fleet.models[0].values)
 }

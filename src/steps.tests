@@ -18,7 +18,7 @@ fn answer_for(fleet: Fleet, model: Size, title: Str, limit: Int = 2_000_000) -> 
 }
 
 fn steps_to_go(menus: Str, saved: Str, limit: Int = 2_000_000) -> Text {
-  answer_for(samples.fleet_of(menus, [("x", saved)]), 0, "Go", limit)
+  answer_for(samples.one_model(menus, saved), 0, "Go", limit)
 }
 
 fn on_laptop(model: Size, title: Str) -> Text {
@@ -180,7 +180,7 @@ test "nor do options that could only gray out an entry that's to be revealed" {
 }
 
 test "the check refuses steps that a tester couldn't take, or that fall short" {
-  fleet = samples.fleet_of("{lock_and_size}\nvariable v \"V\": 0..1", [("x", "size = 0")])
+  fleet = samples.one_model("{lock_and_size}\nvariable v \"V\": 0..1", "size = 0")
   (lock, size, variable) = (SettingId(0), SettingId(1), SettingId(2))
   steps: List<(SettingId, Int?)> = [(lock, 0), (size, 4096), (lock, 1)]
   for (tried, is_right) in [

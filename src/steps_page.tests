@@ -131,7 +131,7 @@ test "an entry that may be hidden gets the cautious answer, even if it's grayed 
       hide if lid == shut
       gray if true
     """
-  var shown = screen.start(samples.fleet_of(menus, [("x", "")]))
+  var shown = screen.of_one_model(menus)
   shown.press("s")
   expect shown.shows("No steps are sure to work") and shown.missing_rows() == ["Missing Lid (lid)"]
 
@@ -150,7 +150,7 @@ test "the missing values that are listed follow the trials, and so does the sele
       hide if dock == absent or lid == shut
     """
   (lid, dock) = ("Missing Lid (lid)", "Missing Dock (dock)")
-  var shown = screen.start(samples.fleet_of(menus, [("x", "")]))
+  var shown = screen.of_one_model(menus)
   shown.press("s")
   expect shown.missing_rows() == [lid, dock]
 
@@ -173,7 +173,7 @@ fn steps_to_tune(mode_rule: Str, tune_rule: Str, saved: Str) -> Screen {
     action "Tune"
       {tune_rule}
     """
-  var shown = screen.start(samples.fleet_of(menus, [("x", "mode = basic\n{saved}")]))
+  var shown = screen.of_one_model(menus, "mode = basic\n{saved}")
   shown.press("/tune\rs")
   shown
 }
@@ -204,7 +204,7 @@ test "an option that's set twice has the right old value each time" {
         hide if lock == off or size < 4096
     """
   (saved, first) = each(("lock = on", "on"), ("", "?"))
-  var shown = screen.start(samples.fleet_of(menus, [("x", "size = 0\n{saved}")]))
+  var shown = screen.of_one_model(menus, "size = 0\n{saved}")
   shown.press("/go\rs")
   expect shown.rows().first_items(3) == [
     "1. M > Lock from {first} to off",

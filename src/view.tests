@@ -17,7 +17,7 @@ test "only the chosen model is named if the rest don't fit" {
 
 test "the selection stays on its entry when rows above it come and go" {
   menus = "fact f \"F\": a, b\naction \"One\"\n  hide if f == b\naction \"Two\"\naction \"Three\""
-  var shown = screen.start(samples.fleet_of(menus, [("a", "f = a"), ("b", "f = b")]))
+  var shown = screen.of_models(menus, [("a", "f = a"), ("b", "f = b")])
   shown.press("{down}\t")
   expect shown.highlighted() == ["Two"]
 }

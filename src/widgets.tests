@@ -17,7 +17,7 @@ const root_ports = """
   """
 
 fn among_root_ports(keys: Str) -> Screen {
-  var shown = screen.start(samples.fleet_of(root_ports, [("a", "lock = on"), ("b", "lock = off")]))
+  var shown = screen.of_models(root_ports, [("a", "lock = on"), ("b", "lock = off")])
   shown.press(keys)
   shown
 }
@@ -34,7 +34,7 @@ test "an explanation says which option it's about, however deep" {
 
 test "a long help text can be read to its end, and doesn't crowd out the conditions" {
   menus = "action \"Thing\"\n help \"{"Some help. ".repeat(50)}The end.\"\n hide if true"
-  var shown = screen.start(samples.fleet_of(menus, [("x", "")]), (80, each(12, 24)))
+  var shown = screen.of_one_model(menus, size: (80, each(12, 24)))
   shown.press("/thing\r")
   expect shown.shows("hide if true")
   expect shown.scroll_through().contains("The end.")
@@ -46,7 +46,7 @@ test "a setting's page has all of its choices, and its value on each of 30 model
   saved = choices.map(choice => "v = {choice}")
   menus = "variable v \"Variable\": {choices.join(", ")}\naction \"A\""
   models = List.filled_by(30, at => (names[at][..], saved[at][..]))
-  var shown = screen.start(samples.fleet_of(menus, models))
+  var shown = screen.of_models(menus, models)
   shown.press("/variable\r")
   seen = shown.scroll_through()
   expect seen.contains("choice28, choice29") and seen.contains("notebook-gen29 choice29")
@@ -59,14 +59,14 @@ test "two values that start alike are told apart in a comparison" {
       hide if sata == rst_premium_with_optane
     """
   saved = [("a", "sata = rst_premium_with_optane"), ("b", "sata = rst_premium_without_optane")]
-  var shown = screen.start(samples.fleet_of(menus, saved))
+  var shown = screen.of_models(menus, saved)
   shown.press("dc{down}")
   expect shown.shows("th_optane") and shown.shows("thout_optane")
 }
 
 test "a selected row that wraps is wholly in view, even at the foot of a list" {
   menus = List.filled_by(30, at => "action \"{"long ".repeat(20)}end{at}.\"").join("\n")
-  var shown = screen.start(samples.fleet_of(menus, [("x", "")]))
+  var shown = screen.of_one_model(menus)
   shown.press(each("", "/"))
   for row in 0..30 {
     expect shown.shows("end{row}.")
@@ -81,7 +81,7 @@ test "a selected row that wraps is wholly in view, even at the foot of a list" {
 
 test "a menu's title is whole, whether or not it just fits the border" {
   title = "{"a".repeat(each(60..77))} end"
-  var shown = screen.start(samples.fleet_of("menu \"{title}\"", [("x", "")]))
+  var shown = screen.of_one_model("menu \"{title}\"")
   shown.press("\r")
   expect shown.shows("a end")
 }

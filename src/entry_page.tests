@@ -1,10 +1,7 @@
 import ./plain_model { EntryNumber, PlainRule, Saved, World, model_count, predicate, value_text }
+import ./routes { to_http_boot, to_usb_boot }
 import ./samples
 import ./screen { Screen, after, down, escape, home, page_down, page_up }
-
-// These open an option on office-14.
-const usb_boot = "{down}\r{down.repeat(3)}\r"
-const http_boot = "{down}\r{down.repeat(4)}\r{down}{down}\r"
 
 // Returns the runs of text in reverse video, apart from the selected row.
 fn marked(shown: Screen) -> List<Text> {
@@ -15,7 +12,7 @@ fn marked(shown: Screen) -> List<Text> {
 }
 
 test "the deciding parts are highlighted, and no others" {
-  travel = after("{usb_boot}\t")
+  travel = after("{to_usb_boot}\t")
   expect travel.shows(
     "Its own, line 23: true hide if fast_boot == on and (boot_delay < 3 or admin_password == set)"
   )
@@ -24,13 +21,13 @@ test "the deciding parts are highlighted, and no others" {
 }
 
 test "a missing value is highlighted if it leaves the condition unknown" {
-  prototype = after("{usb_boot}\t\t")
+  prototype = after("{to_usb_boot}\t\t")
   expect prototype.shows("line 23: unknown") and prototype.shows("fast_boot = ?")
   expect marked(prototype) == ["fast_boot == on"]
 }
 
 test "an option in a hidden menu names it, and shows its condition" {
-  travel = after("{http_boot}\t")
+  travel = after("{to_http_boot}\t")
   expect travel.shows(`because it's inside the menu "Network Boot", which is hidden.`)
   expect travel.shows(`Of the menu "Network Boot", line 25: true`)
     and travel.shows("Its own, line 30: false")
@@ -40,7 +37,7 @@ test "an option in a hidden menu names it, and shows its condition" {
 test "e explains a menu without entering it" {
   expect after("{down}\r{down.repeat(4)}e\t")
     .shows("Startup > Network Boot It is hidden on travel-13")
-  expect after("{usb_boot}{escape}").highlighted() == ["USB Boot [on]"]
+  expect after("{to_usb_boot}{escape}").highlighted() == ["USB Boot [on]"]
 }
 
 test "the rule that's responsible comes first, and the rest scroll into view" {
@@ -67,7 +64,7 @@ test "the rule that's responsible is in view, however far the last page was scro
 }
 
 test "the fixes are listed, and each leads to its setting" {
-  var travel = after("{usb_boot}\t")
+  var travel = after("{to_usb_boot}\t")
   expect travel.shows("2 single setting changes would reveal it.")
   expect travel.shows(
     "Fix Set fast_boot to off to reveal it. Fix Set boot_delay to 3 to reveal it."
@@ -77,8 +74,8 @@ test "the fixes are listed, and each leads to its setting" {
 }
 
 test "it says so if there's no fix" {
-  expect after("{http_boot}\t\t").shows("No single setting change is sure to reveal it.")
-  expect not after(http_boot).shows("single setting change")
+  expect after("{to_http_boot}\t\t").shows("No single setting change is sure to reveal it.")
+  expect not after(to_http_boot).shows("single setting change")
 }
 
 test "a fix warns of what may get in its way" {

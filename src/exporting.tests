@@ -1,6 +1,7 @@
 import system { FakeDisk }
 import tasks
 import ./plain_model { World, setting_count, value_text }
+import ./routes { to_boot_mode_steps, to_tpm }
 import ./samples
 import ./screen { after, down, end, escape, left, page_down, page_up, up }
 import ./setup { ids_by_name }
@@ -16,15 +17,9 @@ fn bare(text: Str) -> Text {
   text.lines().filter(line => line.contains(" = ")).map(line => "{line}\n").join("")
 }
 
-// On travel-13, this tries the two steps for Boot Mode.
-const boot_mode_tried = "\t/boot mode\rst"
-
-// This opens the page of the fact `tpm`.
-const tpm = "/tpm{down}\r"
-
 test "an export has the tried values, and the trial can still be undone" {
   run_as_written()
-  var shown = after("{boot_mode_tried}xrepro.txt\r")
+  var shown = after("{to_boot_mode_steps}txrepro.txt\r")
   expect shown.shows("Exported travel-13 to repro.txt") and shown.shows("[travel-13 (tried)]")
   expect written("repro.txt").lines().size == 21
   expect written("repro.txt")
@@ -40,7 +35,7 @@ test "an export has the tried values, and the trial can still be undone" {
 
 test "an export can be compared with the model that it came from" {
   run_as_written()
-  _ = after("{boot_mode_tried}xrepro.txt\r")
+  _ = after("{to_boot_mode_steps}txrepro.txt\r")
   repro = written("repro.txt")
   var shown = screen.of_models(samples.menus, [("travel-13", samples.travel), ("repro", repro)])
   shown.press("d")
@@ -57,7 +52,7 @@ test "a missing value has no line, and one that's supplied takes its place in th
   expect early == bare(samples.prototype)
   expect early.lines().size == 18 and early.starts_with("lan = absent\n")
 
-  shown.press("{tpm}tv1\r/wired\rt?\rxlater.txt\r")
+  shown.press("{to_tpm}tv1\r/wired\rt?\rxlater.txt\r")
   expect written("later.txt") == early.replace("lan = absent", "tpm = v1")
 }
 
@@ -105,7 +100,7 @@ test "in a search, x is just typed" {
 test "a file that's already there is never changed, even if an export made it" {
   run_as_written()
   Fs.files["travel-13.txt"] = copy samples.travel.bytes
-  var shown = after("xoffice.txt\r{boot_mode_tried}")
+  var shown = after("xoffice.txt\r{to_boot_mode_steps}t")
   before = Fs.files
   name = each("travel-13.txt", "./travel-13.txt", "office.txt")
   shown.press("x{name}\r")
@@ -121,7 +116,7 @@ test "x works on every page but the search, and leaves it as it was" {
   page = each("", "\r", "/usb\r", "/usb\rv", "/usb\rc", "d", "/usb\rs", "w")
   scrolling = each("", page_down, end, "{end}{up}")
   var shown = screen.start(samples.laptops(), (80, each(12, 24)))
-  keys = "\t{tpm}t?\r{escape}{escape}{page}{scrolling}"
+  keys = "\t{to_tpm}t?\r{escape}{escape}{page}{scrolling}"
   shown.press(keys)
   before = shown.frame.text()
   place = (copy shown.app.page, shown.app.selected)

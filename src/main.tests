@@ -3,6 +3,7 @@
 import sockets { FakeSignals }
 import system { FakeDisk, FakeEnv, FakeLog, FakeStdin, FakeStdout }
 import unix { FakeTerminal }
+import ./routes { to_boot_mode_steps }
 import ./samples
 import ./screen { Screen }
 
@@ -78,7 +79,7 @@ test "a trial leaves the files as they were" {
 
 test "Alt-Backspace leaves an export's question open, so the rest of the name isn't run" {
   run_as_written()
-  Stdin.after(1s, "\t/boot mode\rstxrepro")
+  Stdin.after(1s, "{to_boot_mode_steps}txrepro")
   Stdin.after(2s, "\x1b\x7f")
   Stdin.after(3s, "\x15quiet.txt\r")
   Stdin.after(4s, "\x1bq\x1bu")

@@ -1,3 +1,4 @@
+import ./routes { to_delay_fix }
 import ./screen { after, down, escape }
 
 test "hidden options are found, and marked" {
@@ -30,7 +31,7 @@ test "letters that are keys elsewhere are typed into the query" {
 
 test "the keys for steps and trials are typed too, and try and undo nothing" {
   word = each("startup", "network")
-  shown = after("\t/usb\r{down.repeat(3)}t/{word}")
+  shown = after("{to_delay_fix}t/{word}")
   expect shown.app.page == :search(word) and shown.fleet.models[1].trials.size == 1
   expect not shown.shows("u undo") and not shown.shows("w what changed")
 }

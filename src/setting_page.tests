@@ -1,35 +1,32 @@
 import ./plain_model { World, entry_count, numbers, setting_count }
+import ./routes { to_pxe_boot, to_tpm, to_usb_boot }
 import ./screen { after, backspace, down, escape, page_down }
 import ./setup { SettingId }
 
-// These open an option on travel-13, where it's hidden.
-const usb_boot = "{down}\r{down.repeat(3)}\r\t"
-const pxe_boot = "{down}\r{down.repeat(4)}\r\r\t"
-
 test "an explanation leads to the settings responsible, and back" {
-  expect after(usb_boot)
+  expect after("{to_usb_boot}\t")
     .shows("Setting fast_boot = on (in Startup > Fast Boot) Setting boot_delay = 2")
 
-  fast_boot = after("{usb_boot}\r")
+  fast_boot = after("{to_usb_boot}\t\r")
   expect fast_boot.shows("Fast Boot (fast_boot) On travel-13 it's on (in Startup > Fast Boot).")
   expect fast_boot.shows("By model: office-14 off, travel-13 on, prototype ?")
   expect fast_boot.shows(
     "Set by Fast Boot Startup shown Read by Show Logo Main grayed out Read by USB Boot Startup hidden"
   )
-  expect after("{usb_boot}{down}\r{escape}").highlighted().last() is some(row)
+  expect after("{to_usb_boot}\t{down}\r{escape}").highlighted().last() is some(row)
     and row.contains("boot_delay = 2")
 }
 
 test "a setting leads to its option's explanation" {
-  expect after("{usb_boot}\r\r").shows("Startup > Fast Boot It is shown on travel-13")
+  expect after("{to_usb_boot}\t\r\r").shows("Startup > Fast Boot It is shown on travel-13")
 }
 
 test "an explanation leads to the menu responsible" {
-  expect after("{pxe_boot}{down}\r").shows("Startup > Network Boot It is hidden on travel-13")
+  expect after("{to_pxe_boot}\t{down}\r").shows("Startup > Network Boot It is hidden on travel-13")
 }
 
 test "a fact has a page too" {
-  expect after("{pxe_boot}\t\r").shows("On prototype it's absent (a fact of the hardware).")
+  expect after("{to_pxe_boot}\t\t\r").shows("On prototype it's absent (a fact of the hardware).")
 }
 
 test "PgDn moves through a setting's readers, if the text above them fits" {
@@ -40,12 +37,12 @@ test "PgDn moves through a setting's readers, if the text above them fits" {
 }
 
 test "m goes to the subject's place in the menus, even if it's hidden" {
-  expect after("{usb_boot}\rm").highlighted() == ["Fast Boot [on]"]
-  expect after("{pxe_boot}m").highlighted() == ["PXE Boot [ipv4] hidden"]
+  expect after("{to_usb_boot}\t\rm").highlighted() == ["Fast Boot [on]"]
+  expect after("{to_pxe_boot}\tm").highlighted() == ["PXE Boot [ipv4] hidden"]
 }
 
 test "Backspace goes up to the menu around this one" {
-  expect after("{pxe_boot}m{backspace}").highlighted() == ["Network Boot > hidden"]
+  expect after("{to_pxe_boot}\tm{backspace}").highlighted() == ["Network Boot > hidden"]
 }
 
 test "v opens an option's setting, even if nothing reads it" {
@@ -54,11 +51,8 @@ test "v opens an option's setting, even if nothing reads it" {
   expect not after("").shows("v value") and after("v").lines() == after("").lines()
 }
 
-// This opens the page of the fact `tpm`.
-const tpm = "/tpm{down}\r"
-
 test "hardware can be tried, even as missing, and each trial is undone in turn" {
-  var shown = after("{tpm}t?\r")
+  var shown = after("{to_tpm}t?\r")
   expect shown.shows("it's missing") and shown.shows("Security Chip Security may be hidden")
 
   shown.press("tabsent\r")
@@ -73,20 +67,20 @@ test "hardware can be tried, even as missing, and each trial is undone in turn" 
   expect shown.shows("On office-14 it's missing")
 
   shown.press("u")
-  expect shown.lines() == after(tpm).lines()
+  expect shown.lines() == after(to_tpm).lines()
 }
 
 test "Esc cancels, and until then other keys are typed or ignored" {
-  var shown = after("{tpm}tv1\tuwsqt")
+  var shown = after("{to_tpm}tv1\tuwsqt")
   expect shown.shows("v1uwsqt") and shown.shows("[office-14]") and not shown.session.has_quit()
   expect not shown.shows("t try a value")
 
   shown.press(escape)
-  expect shown.lines() == after(tpm).lines()
+  expect shown.lines() == after(to_tpm).lines()
 }
 
 test "Enter with nothing typed leaves the question as it is" {
-  before = "{tpm}t{each("", "  ", "v3\r")}"
+  before = "{to_tpm}t{each("", "  ", "v3\r")}"
   var shown = after("{before}\r")
   expect shown.lines() == after(before).lines() and shown.shows("Try a value")
   expect not shown.shows("`` isn't allowed") and shown.fleet.models[0].trials.is_empty()
@@ -104,15 +98,15 @@ test "a number is written as in a model's file" {
 }
 
 test "trials that cancel out leave no mark, and can still be undone" {
-  var shown = after("{tpm}tv1\rtv2\r")
+  var shown = after("{to_tpm}tv1\rtv2\r")
   expect not shown.shows("tried") and shown.shows("u undo")
   shown.press("u")
   expect shown.shows("[office-14 (tried)]") and shown.shows("it's v1")
 }
 
 test "a missing value that's tried is given as the saved one" {
-  expect after("\t\t{tpm}tv1\r").shows("The saved value is missing.")
-  expect not after("\t\t{tpm}t?\r").shows("u undo")
+  expect after("\t\t{to_tpm}tv1\r").shows("The saved value is missing.")
+  expect not after("\t\t{to_tpm}t?\r").shows("u undo")
 }
 
 test "a refusal names every choice, however many there are" {

@@ -1,4 +1,5 @@
 import ./plain_model { EntryNumber, World, entry_count, numbers, predicate, value_text }
+import ./routes { to_boot_mode_steps }
 import ./samples
 import ./screen { Screen, after, down, escape }
 
@@ -12,11 +13,8 @@ fn on_legacy(keys: Str) -> Screen {
   shown
 }
 
-// This opens the steps for Boot Mode on travel-13.
-const boot_mode = "\t/boot mode\rs"
-
 test "the steps are numbered, and the other entries that they'd change are below them" {
-  shown = after(boot_mode)
+  shown = after(to_boot_mode_steps)
   expect shown.shows(
     "2 steps would enable it on travel-13. 2 other entries would end up different."
   )
@@ -29,7 +27,7 @@ test "the steps are numbered, and the other entries that they'd change are below
 }
 
 test "t tries all the steps as one trial, whichever row is selected" {
-  var shown = after("{boot_mode}{down.repeat(each(0..4))}t")
+  var shown = after("{to_boot_mode_steps}{down.repeat(each(0..4))}t")
   expect shown.shows("It's already shown on travel-13.") and shown.shows("[travel-13 (tried)]")
   expect not shown.shows("t try")
 
@@ -37,17 +35,18 @@ test "t tries all the steps as one trial, whichever row is selected" {
   expect shown.shows("It's already shown on travel-13.")
 
   shown.press("u")
-  expect shown.lines() == after(boot_mode).lines()
+  expect shown.lines() == after(to_boot_mode_steps).lines()
 }
 
 test "Enter explains a step's option, or an entry that would change" {
-  expect after("{boot_mode}\r").shows("Security > Administrator Password It is shown")
-  expect after("{boot_mode}{down}\r").shows("Security > Secure Boot It is grayed out")
-  expect after("{boot_mode}{down.repeat(3)}\r").shows("Security > Restore Factory Keys It is shown")
+  expect after("{to_boot_mode_steps}\r").shows("Security > Administrator Password It is shown")
+  expect after("{to_boot_mode_steps}{down}\r").shows("Security > Secure Boot It is grayed out")
+  expect after("{to_boot_mode_steps}{down.repeat(3)}\r")
+    .shows("Security > Restore Factory Keys It is shown")
 }
 
 test "c, m and v are about the entry that the steps are for, whichever step is selected" {
-  second_step = "{boot_mode}{down}"
+  second_step = "{to_boot_mode_steps}{down}"
   expect after(second_step).highlighted() == ["2. Security > Secure Boot from on to off"]
   expect after("{second_step}c").shows("Compare Startup > Boot Mode")
   expect after("{second_step}v").shows("Boot Mode (boot_mode)")
@@ -58,21 +57,23 @@ test "c, m and v are about the entry that the steps are for, whichever step is s
 
 test "Esc comes back to the row that was opened, even if another has the same entry" {
   row = each(0..4)
-  expect after("{boot_mode}{down.repeat(row)}\r{escape}").app.selected == row
+  expect after("{to_boot_mode_steps}{down.repeat(row)}\r{escape}").app.selected == row
 }
 
 test "s works wherever c does" {
   keys = each("\t{down}\r", "\t/boot mode\r", "\t/boot mode\rc", "\t/boot mode\rv", "\td{down}")
-  expect after(keys).shows("s steps") and after("{keys}s").lines() == after(boot_mode).lines()
+  expect after(keys).shows("s steps")
+    and after("{keys}s").lines() == after(to_boot_mode_steps).lines()
 }
 
 test "s has no hint on its own page, or where there's no entry to compare" {
-  expect not after(each(boot_mode, "w", "/", "{boot_mode}tw")).shows("s steps")
+  expect not after(each(to_boot_mode_steps, "w", "/", "{to_boot_mode_steps}tw")).shows("s steps")
 }
 
 test "another model has its own steps" {
-  expect after("{boot_mode}\t").shows("It's already shown on prototype.")
-  expect after("{boot_mode}\t\t").rows().first() == "1. Security > Secure Boot from on to off"
+  expect after("{to_boot_mode_steps}\t").shows("It's already shown on prototype.")
+  expect after("{to_boot_mode_steps}\t\t").rows().first()
+    == "1. Security > Secure Boot from on to off"
 }
 
 test "steps reveal an entry that no single fix does" {

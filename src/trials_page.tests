@@ -1,5 +1,6 @@
 import ./pages { Page }
 import ./plain_model { Saved, World, entry_count, model_count, numbers, setting_count, value_text }
+import ./routes { to_delay_fix }
 import ./screen { Screen, after, down, escape, left }
 import ./setup { EntryId, SettingId }
 
@@ -8,7 +9,7 @@ fn Screen.rows(self) -> List<Text> {
 }
 
 // On travel-13, this tries the fix that sets boot_delay to 3 for USB Boot, and then a password.
-const two_trials = "\t/usb\r{down.repeat(3)}t/admin\rvtset\r"
+const two_trials = "{to_delay_fix}t/admin\rvtset\r"
 
 test "trials add up, and w lists what they changed" {
   expect after("{two_trials}/usb\r").lines().filter(line => line.starts_with("Fix "))

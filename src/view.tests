@@ -1,5 +1,6 @@
 import random
 import system { FakeDisk }
+import ./routes { to_delay_fix }
 import ./samples
 import ./screen { after, backspace, down, end, escape, left, page_down, right, shift_tab, up }
 
@@ -77,11 +78,8 @@ test "how the last page was scrolled never shows on the next, or on the next mod
   }
 }
 
-// On travel-13, this selects the fix that sets boot_delay to 3.
-const delay_fix = "\t/usb\r{down.repeat(3)}"
-
 test "t tries a fix, and u takes it back" {
-  var shown = after(delay_fix)
+  var shown = after(to_delay_fix)
   before = shown.lines()
   expect shown.lines().has("s steps v value t try w what changed x export")
     and not shown.shows("u undo")
@@ -90,7 +88,7 @@ test "t tries a fix, and u takes it back" {
   shown.press("t")
   expect shown.shows("It is shown on travel-13")
     and shown.lines().has("s steps v value u undo w what changed x export")
-  expect after("{delay_fix}td").shows("USB Boot Startup shown shown may be hidden")
+  expect after("{to_delay_fix}td").shows("USB Boot Startup shown shown may be hidden")
 
   shown.press("u{end}")
   expect shown.lines() == before
@@ -99,7 +97,7 @@ test "t tries a fix, and u takes it back" {
 test "t does nothing on a row that isn't a fix, and u nothing on a model with no trials" {
   expect after("\t/usb\rt").lines() == after("\t/usb\r").lines()
   expect not after("\t/usb\r").shows("t try")
-  expect after("{delay_fix}t\tu{left}").lines() == after("{delay_fix}t").lines()
+  expect after("{to_delay_fix}t\tu{left}").lines() == after("{to_delay_fix}t").lines()
 }
 
 test "a fix that no tester could make can be tried" {
@@ -109,29 +107,29 @@ test "a fix that no tester could make can be tried" {
 
 test "every page marks a tried model, whichever model is chosen" {
   keys_to_page = each("", "m", "c", "d", "s", "w", "/", "{down}\r", escape)
-  expect after("{delay_fix}t{keys_to_page}").shows("office-14 [travel-13 (tried)] prototype")
-  expect after("{delay_fix}t{keys_to_page}\t").shows("office-14 travel-13 (tried) [prototype]")
+  expect after("{to_delay_fix}t{keys_to_page}").shows("office-14 [travel-13 (tried)] prototype")
+  expect after("{to_delay_fix}t{keys_to_page}\t").shows("office-14 travel-13 (tried) [prototype]")
 }
 
 test "a tried model is marked even if the models' names don't fit" {
   var narrow = screen.start(samples.laptops(), (50, 24))
-  narrow.press("{delay_fix}t")
+  narrow.press("{to_delay_fix}t")
   expect narrow.shows("Model: [travel-13 (tried)] 2 of 3") and not narrow.shows("other")
   narrow.press("\t")
   expect narrow.shows("Model: [prototype] 3 of 3") and narrow.shows("1 other tried: travel-13")
 }
 
 test "a table's mark is over the tried model's column" {
-  lines = after("{delay_fix}t{each("c", "d")}").frame.text().lines().map(line => copy line)
+  lines = after("{to_delay_fix}t{each("c", "d")}").frame.text().lines().map(line => copy line)
   expect lines[2].find_bytes("(tried)") is some(column)
     and lines[3][column..].starts_with("travel-13")
 }
 
 test "a tried setting's page gives the saved value" {
-  shown = after("{delay_fix}tc{down}{down}\r")
+  shown = after("{to_delay_fix}tc{down}{down}\r")
   expect shown.shows("On travel-13 it's 3") and shown.shows("The saved value is 2.")
   expect shown.shows("By model: office-14 2, travel-13 (tried) 3, prototype 2")
-  expect not after("{delay_fix}tc{down}\r").shows("saved value")
+  expect not after("{to_delay_fix}tc{down}\r").shows("saved value")
 }
 
 test "an Alt key leaves the search and the question of t open" {
@@ -177,7 +175,7 @@ fn alt_keys() -> List<Text> {
 test "no Alt key does anything on any page, or in a search or a question with no text" {
   page = each("", "m", "mh", "v", "c", "d", "w", "/", "vt", "x", "/boot mode\rs", "/pxe ret\r")
   var shown = screen.start(samples.laptops(), (80, 14))
-  shown.press("{delay_fix}t{page}{down}")
+  shown.press("{to_delay_fix}t{page}{down}")
   shown.app.notice = "A notice"
   shown.press("")
   before = shown.marked_lines()
@@ -195,7 +193,7 @@ test "nothing that's typed into a question or the search is a command, until Ent
 
   // Ctrl-C quits from anywhere.
   others = plain_keys().filter(key => key is not "\r" | "\x03") + alt_keys()
-  var shown = after("{delay_fix}t{each("/", "vt", "x")}")
+  var shown = after("{to_delay_fix}t{each("/", "vt", "x")}")
   shown.session.resize((rng.below(100), rng.below(30)))
   (page, topic) = (copy shown.app.page, shown.app.question?.topic)
   trials = shown.fleet.models.map(model => copy model.trials)

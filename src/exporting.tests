@@ -1,10 +1,9 @@
 import system { FakeDisk }
 import tasks
-import ./plain_model { World, setting_count, value_text }
+import ./plain_model { Which, World, setting_id, value_text }
 import ./routes { to_boot_mode_steps, to_tpm }
 import ./samples
 import ./screen { after, down, end, escape, left, page_down, page_up, up }
-import ./setup { ids_by_name }
 
 with Fs, Disk, FileInfo, FileControl = FakeDisk.new()
 
@@ -208,19 +207,16 @@ test "whatever fails among exports to one name, none that succeeded is replaced"
   expect winners.is_empty() or winners == [written("a.txt")]
 }
 
-type Which = Int where 0 <= it < setting_count
 type Trials = List<(Which, u8?)> where it.size <= 6
 
 test "after any trials, an export loads as the tried values" (world: World, trials: Trials) {
   run_as_written()
   var shown = screen.start(world.loaded()), tried = world.saved(1)
-  ids = ids_by_name(shown.fleet.setup.settings)
   shown.press("\t")
   for (which, pick) in trials {
     allowed = world.allowed(which)
     tried[which] = pick.map(number => allowed[number % allowed.size])
-    shown.app.visit(shown.fleet, :setting(ids["s{which}"]))
-    shown.press("")
+    shown.open_setting(which)
     shown.press("t{value_text(which, tried[which])}\r")
   }
 
@@ -228,6 +224,8 @@ test "after any trials, an export loads as the tried values" (world: World, tria
   shown.press("xa.txt\r")
   expect shown.fleet.models.map(model => copy model.trials) == before
 
-  loaded = samples.one_model(world.description(), written("a.txt")).models[0]
-  for which, value in tried { expect loaded.values.get(ids["s{which}"]) == value }
+  loaded = samples.one_model(world.description(), written("a.txt"))
+  for which, value in tried {
+    expect loaded.models[0].values.get(setting_id(loaded, which)) == value
+  }
 }

@@ -3,6 +3,7 @@
 // code.
 import ./fleet { Fleet }
 import ./samples
+import ./setup { SettingId }
 
 pub const setting_count = 4
 pub const entry_count = 5
@@ -15,7 +16,7 @@ const with_choices = 3
 type Low = Int where -3 <= it <= 1
 type Step = Int where 0 <= it <= 4
 type Constant = Int where -4 <= it <= 6
-type Which = Int where 0 <= it < setting_count
+pub type Which = Int where 0 <= it < setting_count
 type Numeric = Int where 0 <= it < with_choices
 type Sign = Int where 0 <= it <= 5
 
@@ -333,4 +334,9 @@ pub fn World.loaded_with(self, saved: [Saved]) -> Fleet {
     ("m1", saved_text(saved[1])),
     ("m2", saved_text(saved[2])),
   ])
+}
+
+// Returns the id that the program gave a setting when it read the files.
+pub fn setting_id(fleet: Fleet, which: Int) -> SettingId {
+  SettingId(fleet.setup.settings.find_where(it => it.name == "s{which}") else panic("no s{which}"))
 }

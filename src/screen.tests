@@ -3,6 +3,8 @@ import extra/term_ui as ui
 import extra/tui { Frame }
 import ./app { App }
 import ./fleet { Fleet }
+import ./pages { Page }
+import ./plain_model
 import ./samples
 import ./view
 
@@ -58,6 +60,17 @@ pub fn Screen.press(edit self, keys: Str) {
   @frame = @session.render((edit provider) => with ui.View = edit provider {
     view.show(edit @app, edit @fleet)
   })
+}
+
+// Goes straight to a page, whichever keys would lead there.
+pub fn Screen.open(edit self, page: Page) {
+  @app.visit(@fleet, page)
+  @press("")
+}
+
+// Opens one of the settings in a plain model's setup.
+pub fn Screen.open_setting(edit self, which: Int) {
+  @open(:setting(plain_model.setting_id(@fleet, which)))
 }
 
 // Each line comes without its borders and scroll bars, and with single spaces.

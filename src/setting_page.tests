@@ -1,7 +1,6 @@
 import ./plain_model { World, entry_count, numbers, setting_count }
 import ./routes { to_pxe_boot, to_tpm, to_usb_boot }
 import ./screen { after, backspace, down, escape, page_down }
-import ./setup { SettingId }
 
 test "an explanation leads to the settings responsible, and back" {
   expect after("{to_usb_boot}\t")
@@ -124,12 +123,7 @@ test "a setting's page lists its option and its readers, as the plain model has 
 ) {
   which = each(0..setting_count)
   var shown = screen.start(world.loaded(), (100, 24))
-
-  // An option and a fact are reached by different keys, so go there directly.
-  id = shown.fleet.setup.settings.find_where(setting => setting.name == "s{which}")
-    else panic("no such setting")
-  shown.app.visit(shown.fleet, :setting(SettingId(id)))
-  shown.press("")
+  shown.open_setting(which)
 
   var expected = List<Text>()
   for entry in numbers(0, entry_count - 1) {

@@ -1,8 +1,10 @@
 import ./pages { Page }
-import ./plain_model { Saved, World, entry_count, model_count, numbers, setting_count, value_text }
+import ./plain_model {
+  Saved, Which, World, entry_count, model_count, numbers, setting_count, value_text,
+}
 import ./routes { to_delay_fix }
 import ./screen { Screen, after, down, escape, left }
-import ./setup { EntryId, SettingId }
+import ./setup { EntryId }
 
 fn Screen.rows(self) -> List<Text> {
   @lines().filter(line => line.starts_with("Setting ") or line.starts_with("Entry "))
@@ -48,19 +50,9 @@ test "Enter opens a row, and u shortens the list at once" {
 
 // The rest of this file makes any trials on the plain model's setups.
 
-type Which = Int where 0 <= it < setting_count
 type Typed = Int where -4 <= it <= 6
 type Action = try_value(Which, Typed?) | undo | next_model
 type Actions = List<Action> where it.size <= 8
-
-fn Screen.open(edit self, page: Page) {
-  @app.visit(@fleet, page)
-  @press("")
-}
-
-fn Screen.setting_id(self, which: Int) -> SettingId {
-  SettingId(@fleet.setup.settings.find_where(it => it.name == "s{which}") else panic("no s{which}"))
-}
 
 fn expected_rows(world: World, saved: Saved, now: Saved) -> List<Text> {
   // Options are declared before facts and variables.
@@ -105,7 +97,7 @@ test "after any trials, every page is as if the files held the tried values" (
   for action in actions {
     match action {
       :try_value(which, value) => {
-        shown.open(:setting(shown.setting_id(which)))
+        shown.open_setting(which)
         shown.press("t{value_text(which, value)}\r")
         var next = versions[model][versions[model].size - 1]
         if value is some(number) and not world.allowed(which).has(number) {

@@ -5,22 +5,25 @@ import ./puzzle { Puzzle }
 import ./setup { EntryId, SettingId, Setup }
 import ./shortest
 import ./survey
-import ./visibility
+import ./visibility { Visibility }
 
 // For a goal that no steps are sure to reach, this returns the missing settings that could change
 // that, in the description's order. It's empty only if no values of theirs would.
-pub fn find(goal: Goal, edit budget: Budget) -> List<SettingId> {
+// `before` is the entry's visibility at the start.
+pub fn find(goal: Goal, before: Visibility, edit budget: Budget) -> List<SettingId> {
   claim every setting in result { not goal.values.has(setting) }
 
   // Each stage only rules settings out. So if the budget runs out, it's safe to list what the last
   // stage left, or all that are within reach if none has finished.
   var left: Set<SettingId>? = none
   {
-    found = suspects(goal, edit budget)
+    found = suspects(goal, before, edit budget)
     if found.is_empty() { return [] }
 
     left = found
-    if not has_hope(goal, edit budget) { return [] }
+
+    // An entry that may be hidden always has hope, since the missing values alone may reveal it.
+    if before != :maybe_hidden and not has_hope(goal, edit budget) { return [] }
   } catch TooLarge(_) {}
 
   listed = left else within_reach(goal.setup, goal.entry)
@@ -28,19 +31,15 @@ pub fn find(goal: Goal, edit budget: Budget) -> List<SettingId> {
 }
 
 // Returns the missing settings that could change the answer, if any can.
-fn suspects(goal: Goal, edit budget: Budget) -> Set<SettingId> {
+fn suspects(goal: Goal, before: Visibility, edit budget: Budget) -> Set<SettingId> {
   var found = missing_with_bearing(goal, edit budget)
 
   // If the entry turned out not to be hidden, its steps would be those that enable it.
-  if not found.is_empty() and may_be_hidden(goal) {
+  if not found.is_empty() and before == :maybe_hidden {
     found.add_all(missing_with_bearing(goal.to_show(goal.entry), edit budget))
   }
 
   found
-}
-
-fn may_be_hidden(goal: Goal) -> Bool {
-  visibility.of(goal.setup, goal.entry, goal.values) == :maybe_hidden
 }
 
 // Returns the missing settings that could make a difference to the steps for a goal.
@@ -54,9 +53,6 @@ fn missing_with_bearing(goal: Goal, edit budget: Budget) -> Set<SettingId> {
 // Returns whether there'd be steps if every comparison with a missing value came out well. No real
 // values can do better than that.
 fn has_hope(goal: Goal, edit budget: Budget) -> Bool {
-  // Such an entry only has to be revealed, which the missing values may do by themselves.
-  if may_be_hidden(goal) { return true }
-
   puzzle = Puzzle.new(goal, :hopeful, edit budget)
   puzzle.goal.need.is_met(goal.values)
     or shortest.steps(goal.setup, puzzle, goal.values, edit budget) is not none

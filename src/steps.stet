@@ -81,7 +81,7 @@ pub fn find(setup: Setup, id: EntryId, values: Values, limit: Int = work_limit) 
   puzzle = Puzzle.new(goal, :sure, edit budget) catch _ { return :gave_up }
   found = shortest.steps(setup, puzzle, values, edit budget) catch _ { return :gave_up }
   steps = found else {
-    missing = doubts.find(goal, edit budget)
+    missing = doubts.find(goal, before, edit budget)
     return if missing.is_empty() { :impossible } else { :unsure(missing) }
   }
 

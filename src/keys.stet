@@ -6,16 +6,17 @@ import ./fleet { Fleet, Trial }
 import ./setup { SettingId }
 import ./widgets { muted }
 
-// Each key passes through these in turn, before any widget gets it. One that returns true has used
-// the key up.
+// Sees each key before any widget does. The handler returns true if it has used the key up. Keep it
+// to one handler, since each costs another pass of the view at every key.
 pub fn intercept(edit app: App, fleet: Fleet) {
-  ui.intercept_keys(event => is_idle_alt_key(app, event))
   ui.intercept_keys(event => {
-    if not has_alt(event) { app.notice = none }
-    false
+    clear_notice(edit app, event)
+    is_idle_alt_key(app, event) or handle_tab(edit app, fleet, event)
   })
+}
 
-  ui.intercept_keys(event => handle_tab(edit app, fleet, event))
+fn clear_notice(edit app: App, event: Event) {
+  if not has_alt(event) { app.notice = none }
 }
 
 fn has_alt(event: Event) -> Bool { event is :key(_, held) and held.has_alt }
